@@ -28,6 +28,9 @@ pub fn Row.point(self, side: Side) -> Point {
   }
 }
 
+// Names one point: the curve that it's on, and its row.
+pub data Handle { side: Side, index: Size }
+
 pub type Curves {
   pub readonly rows: List<Row>,
   // The lowest speed at which the fan turns.
@@ -69,4 +72,141 @@ pub fn Curves.from_rows(rows: [Row]) -> Curves? {
   }
 
   Curves { rows, stall: 0, limit: most_points }
+}
+
+pub fn Curves.point(self, handle: Handle) -> Point {
+  require handle.index < @rows.size
+
+  @rows[handle.index].point(handle.side)
+}
+
+// A speed that's too low to turn the fan becomes off or the stall speed, whichever is nearer.
+pub fn Curves.nearest_speed(self, percent: Percent) -> Percent {
+  if percent >= @stall { percent } else if percent * 2 >= @stall { @stall } else { 0 }
+}
+
+// Moves a point as near to `wanted` as it can go. It pushes along any points that are in its way,
+// and stops where they would run out of degrees.
+pub fn Curves.move(edit self, handle: Handle, wanted: Point) {
+  require handle.index < @rows.size
+  claim @rows.size == old @rows.size and @stall == old @stall and @limit == old @limit
+  claim if wanted.percent == 0 or wanted.percent >= @stall {
+    @point(handle).percent == wanted.percent
+  }
+
+  claim if coolest + handle.index <= wanted.degrees <= hottest - (@rows.size - 1 - handle.index) {
+    @point(handle).degrees == wanted.degrees
+  }
+
+  rows_after = @rows.size - 1 - handle.index
+  target = Point {
+    degrees: wanted.degrees.clamp(coolest + handle.index, hottest - rows_after),
+    percent: @nearest_speed(wanted.percent),
+  }
+
+  @rows = List.filled_by(@rows.size, index => Row {
+    rising: pushed(@rows[index].rising, Handle { side: :rising, index }, handle, target),
+    falling: pushed(@rows[index].falling, Handle { side: :falling, index }, handle, target),
+  })
+}
+
+// Where the point that `own` names ends up, when the point `mover` goes to `target`.
+fn pushed(point: Point, own: Handle, mover: Handle, target: Point) -> Point {
+  // A rising point pushes the other curve up and left, and a falling one pushes it down and right.
+  goes_up_and_left = own.side == :falling or mover.side == :rising
+  goes_down_and_right = own.side == :rising or mover.side == :falling
+  offset: Int = Int(own.index) - mover.index
+  var degrees: Int = point.degrees, percent = point.percent
+  if offset <= 0 and goes_up_and_left { degrees = min(degrees, target.degrees + offset) }
+  if offset >= 0 and goes_up_and_left { percent = max(percent, target.percent) }
+  if offset >= 0 and goes_down_and_right { degrees = max(degrees, target.degrees + offset) }
+  if offset <= 0 and goes_down_and_right { percent = min(percent, target.percent) }
+  Point { degrees, percent }
+}
+
+// An entry that the fan could no longer turn at goes up to the new stall speed, and never to off,
+// since that could leave a hot chip with no fan.
+pub fn Curves.set_stall(edit self, stall: Percent) {
+  claim @stall == stall and @limit == old @limit and @rows.size == old @rows.size
+  claim every i, was in old @rows {
+    @rows[i].rising.percent >= was.rising.percent
+      and @rows[i].falling.percent >= was.falling.percent
+  }
+
+  @rows =
+    @rows.map(row => Row { rising: lifted(row.rising, stall), falling: lifted(row.falling, stall) })
+  @stall = stall
+}
+
+fn lifted(point: Point, stall: Percent) -> Point {
+  if point.percent == 0 { point } else { Point { ..point, percent: max(point.percent, stall) } }
+}
+
+// Drops rows until the table fits, starting with those that bend the curves least.
+pub fn Curves.set_limit(edit self, limit: PointLimit) {
+  claim @limit == limit and @stall == old @stall and @rows.size == min(old @rows.size, limit)
+  claim @rows.first() == old @rows.first() and @rows.last() == old @rows.last()
+
+  while @rows.size > limit { _ = @remove(straightest_row(@rows)) }
+  @limit = limit
+}
+
+fn straightest_row(rows: [Row]) -> Size {
+  require rows.size >= 3
+  claim 0 < result < rows.size - 1
+
+  var best = 1
+  for index in 2..rows.size - 1 {
+    if bend(rows, index) < bend(rows, best) { best = index }
+  }
+
+  best
+}
+
+// Twice the area by which the curves would change without this row.
+fn bend(rows: [Row], index: Size) -> Int {
+  Side.all.sum(side => {
+    (a, b, c) = (rows[index - 1].point(side), rows[index].point(side), rows[index + 1].point(side))
+    (
+      (b.degrees - a.degrees) * (c.percent - a.percent)
+        - (c.degrees - a.degrees) * (b.percent - a.percent)
+    ).abs()
+  })
+}
+
+// Returns false if the curves have no row to spare.
+pub fn Curves.remove(edit self, index: Size) -> Bool {
+  require index < @rows.size
+  claim result == (old @rows.size > fewest_points) and @stall == old @stall and @limit == old @limit
+  claim @rows == if result { (old @rows)[..index] + (old @rows)[index + 1..] } else { old @rows }
+
+  if @rows.size == fewest_points { return false }
+  _ = @rows.remove(index)
+  true
+}
+
+pub type Refusal = table_is_full | no_room
+
+// Adds a row at `index`, halfway between the row that was there and the one before it.
+pub fn Curves.insert(edit self, index: Size) {
+  require 0 < index < @rows.size
+  claim if fails {
+    identical(self, old self)
+  } else {
+    @rows == (old @rows)[..index] + [@rows[index]] + (old @rows)[index..]
+  }
+
+  if @rows.size == @limit { fail Refusal.table_is_full }
+  (from, to) = (@rows[index - 1], @rows[index])
+  if not climbs(from, to, 2) { fail Refusal.no_room }
+  rising = @halfway(from.rising, to.rising)
+  falling = @halfway(from.falling, to.falling)
+  @rows.insert(index, Row { rising, falling })
+}
+
+fn Curves.halfway(self, from: Point, to: Point) -> Point {
+  Point {
+    degrees: (from.degrees + to.degrees) / 2,
+    percent: @nearest_speed((from.percent + to.percent) / 2),
+  }
 }

@@ -1,5 +1,5 @@
 import json
-import ./samples { row, three_rows }
+import ./samples { curves_of, row, three_rows }
 
 test "rows that break a rule make no curves" {
   first = row((40, 30), (35, 30))
@@ -22,4 +22,64 @@ test "saved curves that break a rule aren't read" {
     (`"degrees":50`, `"degrees":85`),
   )
   expect json.try_decode<Curves>(saved.replace(good, bad)) is none
+}
+
+fn after_move(side: Side, index: Size, degrees: Degrees, percent: Percent) -> List<Row> {
+  var curves = three_rows()
+  curves.set_stall(20)
+  curves.move(Handle { side, index }, Point { degrees, percent })
+  curves.rows
+}
+
+test "a point with nothing in its way moves alone" {
+  expect after_move(:rising, 1, 60, 35)
+    == [row((40, 0), (30, 0)), row((60, 35), (45, 40)), row((80, 90), (70, 100))]
+}
+
+test "a rising point pushes the falling curve up and left" {
+  expect after_move(:rising, 1, 35, 95)
+    == [row((34, 0), (30, 0)), row((35, 95), (35, 95)), row((80, 95), (70, 100))]
+}
+
+test "a falling point pushes the rising curve down and right" {
+  expect after_move(:falling, 1, 75, 20)
+    == [row((40, 0), (30, 0)), row((75, 20), (75, 20)), row((80, 90), (76, 100))]
+}
+
+test "a point leaves a degree for each of the others" {
+  expect after_move(:rising, 0, 100, 0).map(it => it.rising.degrees) == [98, 99, 100]
+  expect after_move(:falling, 2, 20, 100).map(it => it.falling.degrees) == [20, 21, 22]
+}
+
+test "a speed below the stall speed snaps to the nearer end" {
+  expect after_move(:rising, 1, 50, 9)[1].rising.percent == 0
+  expect after_move(:rising, 1, 50, 10)[1].rising.percent == 20
+}
+
+test "a higher stall speed lifts slow entries, and leaves those that are off" {
+  var curves = three_rows()
+  curves.set_stall(95)
+  expect curves.rows == [row((40, 0), (30, 0)), row((50, 95), (45, 95)), row((80, 95), (70, 100))]
+}
+
+test "a lower limit drops the row that matters least" {
+  (start, knee, end) = (row((30, 20), (30, 20)), row((50, 20), (50, 20)), row((70, 80), (70, 80)))
+  var curves = curves_of([start, knee, row((60, 51), (60, 51)), end])
+  curves.set_limit(3)
+  expect curves.rows == [start, knee, end]
+}
+
+test "a new row goes halfway, but not below the stall speed" {
+  var curves = three_rows()
+  curves.set_stall(18)
+  curves.insert(1)
+  expect curves.rows[1] == row((45, 18), (37, 20))
+}
+
+test "a row is refused if the table is full, or its neighbors are a degree apart" {
+  var full = three_rows()
+  full.set_limit(3)
+  expect full.insert(1) fails Refusal.table_is_full
+  var tight = curves_of([row((50, 30), (40, 30)), row((60, 60), (41, 60))])
+  expect tight.insert(1) fails Refusal.no_room
 }
