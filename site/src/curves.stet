@@ -210,3 +210,15 @@ fn Curves.halfway(self, from: Point, to: Point) -> Point {
     percent: @nearest_speed((from.percent + to.percent) / 2),
   }
 }
+
+// Slides each falling point left until it's `gap` degrees from its twin, or runs out of room.
+pub fn Curves.widen(edit self, gap: Size) {
+  claim @rows.size == old @rows.size
+  claim every i, was in old @rows { @rows[i].rising == was.rising }
+
+  @rows = List.filled_by(@rows.size, index => {
+    Row { rising, falling } = @rows[index]
+    degrees = max(coolest + index, min(falling.degrees, Int(rising.degrees) - gap))
+    Row { rising, falling: Point { ..falling, degrees } }
+  })
+}

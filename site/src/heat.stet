@@ -20,7 +20,7 @@ pub table Cooler | label: Str   | still: F64 | blown: F64 | capacity: F64 {
 
 pub Cooler is Json
 
-pub data Machine is Json { watts: Watts = 125, cooler: Cooler = :tower, room: RoomDegrees = 22 }
+pub data Machine is Json { watts: Watts = 105, cooler: Cooler = :tower, room: RoomDegrees = 22 }
 
 // What the sensor reports, in whole degrees.
 pub type Reading = Int where 0 <= it <= hottest

@@ -1,5 +1,8 @@
-// Curves that several files' tests share.
+// Curves and a computer that several files' tests share.
 import ./curves { Curves, Degrees, Percent, Point, Row }
+import ./heat { Machine }
+
+pub const tower = Machine { watts: 125, cooler: :tower, room: 22 }
 
 // Each pair is a point's degrees and then its percentage.
 pub fn row(rising: (Degrees, Percent), falling: (Degrees, Percent)) -> Row {

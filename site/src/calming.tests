@@ -1,0 +1,28 @@
+import ./presets { Preset }
+import ./samples { curves_of, row, three_rows }
+import ./workload { demand, usual_day }
+
+test "the factory curve hunts on the usual day, and the other presets don't" {
+  preset = each(Preset.factory, Preset.plateaus, Preset.silent_idle)
+  expect hunts(preset.curves(20, 8), Machine {}, demand(usual_day())) == (preset == :factory)
+}
+
+test "widening leaves a wider gap alone, and stops at the edge of the chart" {
+  var curves = three_rows()
+  curves.widen(7)
+  expect curves.rows.map(it => it.falling.degrees) == [30, 43, 70]
+  curves.widen(40)
+  expect curves.rows.map(it => it.falling.degrees) == [20, 21, 40]
+}
+
+// A chip so weak that its heatsink stays at room temperature, in bursts of twenty seconds.
+fn gap_for_bursts(power: Percent) -> Size? {
+  machine = Machine { watts: 10, cooler: :twin_tower, room: 45 }
+  bursts: List<Percent> = List.filled_by(300, second => if second % 40 < 20 { power } else { 0 })
+  calming_gap(curves_of([row((46, 20), (46, 20)), row((53, 90), (53, 90))]), machine, bursts)
+}
+
+test "the gap that's found is just as wide as the swing in temperature" {
+  expect gap_for_bursts(0) == 0
+  expect gap_for_bursts(25) == 8
+}
