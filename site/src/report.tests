@@ -1,3 +1,7 @@
+import ./heat { Machine }
+import ./plain_model { Figures }
+import ./presets { Preset }
+import ./setup { Setup }
 import ./workload { usual_day }
 
 fn held(seconds: Size, degrees: Reading, speed: Percent) -> List<Sample> {
@@ -35,5 +39,21 @@ test "two spells of hunting are told apart, each with its own load" {
     swing_seconds: 9,
     swing_points: 30,
     example: 3681,
+  }
+}
+
+test "a whole day agrees with the plain model" {
+  given = Setup {
+    curves: each(Preset.factory.curves(20, 8), Preset.silent_idle.curves(35, 4)),
+    machine: each(Machine {}, Machine { watts: 180, cooler: :compact, room: 8 }),
+  }
+
+  samples = replay.run(given.curves, given.machine, workload.demand(given.day))
+  report = Report(samples, given.day, given.loud)
+  expect plain_model.figures(given) == Figures {
+    peak: report.peak,
+    loud: report.loud_seconds,
+    off: report.off_seconds,
+    reversals: report.reversals.size,
   }
 }

@@ -1,0 +1,70 @@
+// Fan speed against temperature.
+import ./curves { Side, coolest, hottest }
+import ./editor
+import ./hunting { Band }
+import ./results
+import ./words
+
+const span = hottest - coolest
+
+// How far across the chart a temperature is, as a percentage.
+fn across(degrees: F64) -> F64 {
+  ((degrees - F64(coolest)) * 100.0 / F64(span)).clamp(0.0, 100.0)
+}
+
+// A curve's corners from edge to edge, as SVG points.
+fn corners(side: Side) -> List<Text> {
+  points = editor.curves.rows.map(row => row.point(side))
+  var found: List<Text> = ["{coolest},{100 - points[0].percent}"]
+  for point in points { found.push("{point.degrees},{100 - point.percent}") }
+  found.push("{hottest},{100 - points[points.size - 1].percent}")
+  found
+}
+
+pub view CurveChart() {
+  <div id="curve-plot" class="plot">
+    for i, trouble in results.summary.troubles key i { <HuntingBand band={trouble.band}/> }
+    <div class="stall" style.height="{editor.curves.stall}%">
+      if editor.curves.stall >= 6 { <span>"Won't turn below {editor.curves.stall}%"</span> }
+    </div>
+    <Drawing/>
+    <span class="loud-label" style.top="{100 - editor.current.loud}%">
+      "Loud from {editor.current.loud}%"
+    </span>
+    for degrees in coolest..=hottest by 10 {
+      <span class="x-label" style.left="{across(F64(degrees))}%">"{degrees}°"</span>
+    }
+    for percent in 0..=100 by 20 {
+      <span class="y-label" style.bottom="{percent}%">"{percent}%"</span>
+    }
+  </div>
+}
+
+view Drawing() {
+  live loud_y = 100 - editor.current.loud
+
+  <svg
+    viewBox="{coolest} 0 {span} 100"
+    preserveAspectRatio="none"
+    role="img"
+    aria-label="Fan speed against temperature"
+  >
+    for x in coolest..=hottest by 10 { <line class="grid-line" x1={x} x2={x} y1="0" y2="100"/> }
+    for y in 0..=100 by 20 {
+      <line class="grid-line" x1={coolest} x2={hottest} y1={y} y2={y}/>
+    }
+    <line class="loud-line" x1={coolest} x2={hottest} y1={@loud_y} y2={@loud_y}/>
+    <polygon class="gap" points={(corners(:rising) + corners(:falling).reversed()).join(" ")}/>
+    <polyline class="curve falling" points={corners(:falling).join(" ")}/>
+    <polyline class="curve rising" points={corners(:rising).join(" ")}/>
+  </svg>
+}
+
+// A reading stands for the half degree on each side of it.
+view HuntingBand(band: Band) {
+  live left = across(F64(band.low) - 0.5)
+
+  <div class="band" style.left="{@left}%" style.width="{across(F64(band.high) + 0.5) - @left}%">
+    <span>{words.band_name(band)}</span>
+  </div>
+}

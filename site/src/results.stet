@@ -1,0 +1,11 @@
+// The day, replayed with whatever is in the editor.
+import ./editor
+import ./replay
+import ./report { Report }
+import ./workload
+
+live day = editor.current.day
+
+pub live demand = workload.demand(@day)
+pub live samples = replay.run(editor.curves, editor.current.machine, @demand)
+pub live summary = Report(@samples, @day, editor.current.loud)

@@ -1,0 +1,15 @@
+// Everything that the owner can change. It's what is saved, and what Undo brings back.
+import json { Json }
+import ./curves { Curves }
+import ./heat { Machine }
+import ./presets { Preset }
+import ./workload { Day, usual_day }
+
+pub type LoudSpeed = Int where 1 <= it <= 100, "Give a whole percentage from 1 to 100."
+
+pub data Setup is Json {
+  curves: Curves = Preset.factory.curves(20, 8),
+  machine: Machine = Machine {},
+  day: Day = usual_day(),
+  loud: LoudSpeed = 60,
+}
