@@ -74,7 +74,17 @@ h2 { font-size: 1.05rem }
 .grid-line { stroke: var(--grid) }
 .loud-line { stroke: var(--muted-foreground); stroke-dasharray: 4 4 }
 
+.printed :is(th, td) { white-space: normal }
+.printed td { font-size: 1rem; font-weight: 600 }
+.printed td:is(:nth-child(2), :nth-child(3)) { color: var(--rising) }
+.printed td:is(:nth-child(4), :nth-child(5)) { color: var(--falling) }
+
 @media (max-width: 62rem) {
   main { grid-template-columns: minmax(0, 1fr); padding-inline: 0.6rem }
   .panel { padding-inline: 0.85rem }
+}
+
+@media print {
+  main { display: block }
+  main > :not(.printed), .printed button { display: none }
 }

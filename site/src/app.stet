@@ -1,3 +1,5 @@
+import widgets/toasts
+import ./controller_table { ControllerTable }
 import ./curve_chart { CurveChart }
 import ./verdict { Verdict }
 
@@ -13,5 +15,7 @@ view Page() {
     </header>
     <section class="panel" aria-label="Curves"><CurveChart/></section>
     <Verdict/>
+    <ControllerTable/>
+    <toasts.ToastList/>
   </main>
 }

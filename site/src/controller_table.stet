@@ -1,0 +1,60 @@
+// The table to put in the controller, and the ways to take it there.
+import browser
+import icons { Icon }
+import extra/data_table
+import widgets/toasts
+import ./editor
+import ./printout
+
+action copy_table() {
+  skip if running
+
+  if await Clipboard.write(printout.as_csv(editor.curves)) {
+    toasts.show("Copied the table.", kind: :success)
+  } else {
+    toasts.show("This browser wouldn't copy the table. Download it instead.", kind: :error)
+  }
+}
+
+fn download_table() {
+  Files.download(File([printout.as_csv(editor.curves)], "fan-curve.csv"))
+}
+
+// A controller needs its points in order, so the columns can't be sorted.
+fn column(field: Str, label: Str) -> data_table.Column {
+  data_table.column(field, label, sortable: false, numeric: true)
+}
+
+pub view ControllerTable() {
+  live curves = editor.curves
+  live columns = [
+    column("number", "Point"),
+    column("rising_degrees", "Rising °C"),
+    column("rising_percent", "Rising %"),
+    column("falling_degrees", "Falling °C"),
+    column("falling_percent", "Falling %"),
+  ]
+  live table = data_table.table(printout.entries(@curves), entry => "{entry.number}", @columns)
+
+  <section class="panel printed" aria-label="Controller table">
+    <div class="bar">
+      <h2>"Controller table"</h2>
+      <div class="row">
+        <button class="small" on.click={copy_table()}><Icon name={icons.clipboard}/>"Copy"</button>
+        <button class="small" on.click={download_table()}>
+          <Icon name={icons.download}/>"Download"
+        </button>
+        <button class="small" on.click={Window.print()}><Icon name={icons.printer}/>"Print"</button>
+      </div>
+    </div>
+    <p id="table-limits">
+      "{@curves.rows.size} of {@curves.limit} points. Every speed is off, or at least {@curves.stall}%."
+    </p>
+    <data_table.Table table={@table} label="Points" cards={false}/>
+    <p class="hint">
+      "For a controller that draws straight lines between points, speeds up by the rising curve "
+      "and slows down by the falling one. The heat model is a rough one, so watch your real "
+      "temperatures after you enter this."
+    </p>
+  </section>
+}
