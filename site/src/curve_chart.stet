@@ -1,16 +1,12 @@
 // Fan speed against temperature.
 import ./curves { Side, coolest, hottest }
 import ./editor
+import ./handles { Handles, across }
 import ./hunting { Band }
 import ./results
 import ./words
 
 const span = hottest - coolest
-
-// How far across the chart a temperature is, as a percentage.
-fn across(degrees: F64) -> F64 {
-  ((degrees - F64(coolest)) * 100.0 / F64(span)).clamp(0.0, 100.0)
-}
 
 // A curve's corners from edge to edge, as SVG points.
 fn corners(side: Side) -> List<Text> {
@@ -37,6 +33,7 @@ pub view CurveChart() {
     for percent in 0..=100 by 20 {
       <span class="y-label" style.bottom="{percent}%">"{percent}%"</span>
     }
+    <Handles/>
   </div>
 }
 

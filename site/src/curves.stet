@@ -222,3 +222,9 @@ pub fn Curves.widen(edit self, gap: Size) {
     Row { rising, falling: Point { ..falling, degrees } }
   })
 }
+
+// The speed some steps away. A step into the speeds at which the fan stalls goes right across them.
+pub fn Curves.stepped_speed(self, percent: Percent, step: Int) -> Percent {
+  next = (percent + step).clamp(0, 100)
+  if next == 0 or next >= @stall { next } else if step > 0 { @stall } else { 0 }
+}

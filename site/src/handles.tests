@@ -1,0 +1,74 @@
+import test_tabs { css, open_tab }
+import ./plain_model
+import ./setup { Setup }
+import ./steps { aim, factory_rows, slide, table_rows, touch }
+
+with test_tabs
+
+test "a dragged point lands on whole numbers, and the report follows before it's let go" {
+  tab = open_tab("/")
+  aim(tab, 83.0, 100.0)
+  tab.pointer_down()
+  aim(tab, 70.3, 99.7)
+  var moved = Setup {}
+  moved.curves.move(Handle { side: :falling, index: 4 }, Point { degrees: 70, percent: 100 })
+  expect tab.texts(css(".figure"))[2] == plain_model.figures(moved).reversals.with_commas()
+  tab.pointer_up()
+  expect table_rows(tab) == factory_rows[..4] + ["5 85 100 70 100"]
+}
+
+test "points that a drag pushes spring back when it retreats" {
+  tab = open_tab("/")
+  aim(tab, 54.0, 54.0)
+  tab.pointer_down()
+  aim(tab, 45.0, 70.0)
+  expect table_rows(tab)[2..4] == ["3 45 70 45 70", "4 70 70 68 70"]
+  aim(tab, 60.0, 50.0)
+  tab.pointer_up()
+  expect table_rows(tab)[2..4] == ["3 60 50 52 54", "4 70 58 68 58"]
+}
+
+test "a drag can't leave a point in the stall zone, or off the chart" {
+  tab = open_tab("/")
+  aim(tab, 30.0, 25.0)
+  tab.pointer_down()
+  aim(tab, 30.0, 13.0)
+  expect table_rows(tab)[0] == "1 30 20 28 25"
+  aim(tab, 30.0, 7.0)
+  expect table_rows(tab)[0] == "1 30 0 28 25"
+  aim(tab, 15.0, -10.0)
+  tab.pointer_up()
+  expect table_rows(tab)[0] == "1 20 0 20 25"
+}
+
+test "an interrupted touch changes nothing" {
+  tab = open_tab("/")
+  touch(tab, 54.0, 54.0)
+  slide(tab, 60.0, 40.0)
+  expect table_rows(tab)[2] == "3 60 40 52 54"
+  tab.cancel_touch()
+  expect table_rows(tab) == factory_rows
+}
+
+test "a second finger doesn't disturb a drag" {
+  tab = open_tab("/")
+  touch(tab, 54.0, 54.0)
+  touch(tab, 70.0, 58.0, finger: 2)
+  slide(tab, 80.0, 80.0, finger: 2)
+  tab.finger_up(finger: 2)
+  slide(tab, 60.0, 40.0)
+  tab.finger_up()
+  expect table_rows(tab)[2..4] == ["3 60 40 52 54", "4 70 58 68 58"]
+}
+
+test "the arrow keys move a point, and step across the stall zone" {
+  tab = open_tab("/")
+  tab.press_in("Rising point 1", "shift+down")
+  tab.press("right")
+  expect table_rows(tab)[0] == "1 31 20 28 25"
+  tab.press("down")
+  expect table_rows(tab)[0] == "1 31 0 28 25"
+  tab.press("up")
+  tab.press("shift+left")
+  expect table_rows(tab)[0] == "1 26 20 26 25"
+}

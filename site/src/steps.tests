@@ -1,0 +1,28 @@
+// Steps that the page tests share.
+import test_tabs { BrowserTab, css }
+
+pub const factory_rows: List<Text> = [
+  "1 30 25 28 25", "2 40 28 38 28", "3 54 54 52 54", "4 70 58 68 58", "5 85 100 83 100",
+]
+
+pub fn table_rows(tab: BrowserTab) -> List<Text> { tab.texts(css("tbody tr")) }
+
+fn pixels(tab: BrowserTab, degrees: F64, percent: F64) -> (F64, F64) {
+  plot = tab.bounding_box(css("#curve-plot"))
+  (plot.width * (degrees - 20.0) / 80.0, plot.height * (100.0 - percent) / 100.0)
+}
+
+pub fn aim(tab: BrowserTab, degrees: F64, percent: F64) {
+  (x, y) = pixels(tab, degrees, percent)
+  tab.point_at(css("#curve-plot"), x, y)
+}
+
+pub fn touch(tab: BrowserTab, degrees: F64, percent: F64, finger: Int = 1) {
+  (x, y) = pixels(tab, degrees, percent)
+  tab.finger_down(css("#curve-plot"), x, y, finger: finger)
+}
+
+pub fn slide(tab: BrowserTab, degrees: F64, percent: F64, finger: Int = 1) {
+  (x, y) = pixels(tab, degrees, percent)
+  tab.finger_move(css("#curve-plot"), x, y, finger: finger)
+}
