@@ -1,7 +1,7 @@
 // Finds where the fan hunts: the temperatures at which it keeps speeding up and slowing down.
 import ./curves { hottest }
 import ./heat { Reading }
-import ./replay { Sample }
+import ./replay { Sample, Trace }
 
 // A smaller change of speed than this, in percentage points, is taken to go unheard.
 pub const audible_change = 5
@@ -20,17 +20,17 @@ pub data Reversal { second: Int, lasted: Int, from: Sample, to: Sample }
 
 pub data Band { low: Reading, high: Reading }
 
-fn turns(samples: [Sample]) -> List<Turn> {
-  var extreme = samples.first() else return []
-  var found = List<Turn>(), is_speeding_up = false
-  for second, sample in samples {
-    change: Int = Int(sample.speed) - extreme.speed
+fn turns(trace: Trace) -> List<Turn> {
+  if trace.speeds.is_empty() { return [] }
+  var found = List<Turn>(), extreme = trace.at(0), is_speeding_up = false
+  for second, speed in trace.speeds {
+    change: Int = Int(speed) - extreme.speed
     progress = if is_speeding_up { change } else { -change }
     if progress > 0 {
-      extreme = sample
+      extreme = trace.at(second)
     } else if progress <= -audible_change {
       found.push(Turn { second, extreme })
-      extreme = sample
+      extreme = trace.at(second)
       is_speeding_up = not is_speeding_up
     }
   }
@@ -38,8 +38,8 @@ fn turns(samples: [Sample]) -> List<Turn> {
   found
 }
 
-pub fn quick_reversals(samples: [Sample]) -> List<Reversal> {
-  all = turns(samples)
+pub fn quick_reversals(trace: Trace) -> List<Reversal> {
+  all = turns(trace)
   var found = List<Reversal>()
   for i in 1..all.size {
     (last, turn) = (all[i - 1], all[i])

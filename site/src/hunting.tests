@@ -1,11 +1,12 @@
 import ./curves { Percent }
+import ./samples { trace_of }
 
 fn at_speeds(speeds: [Percent]) -> List<Sample> {
   speeds.map(speed => Sample { degrees: 50, speed })
 }
 
 fn reversal_seconds(speeds: [Percent]) -> List<Int> {
-  quick_reversals(at_speeds(speeds)).map(it => it.second)
+  quick_reversals(trace_of(at_speeds(speeds))).map(it => it.second)
 }
 
 test "a fan that's steady, or only climbs, never reverses" {
@@ -27,7 +28,7 @@ test "a turn is quick for up to a minute after the last" {
 
 test "a reversal sweeps the degrees between the fan's two extremes" {
   steps: List<(Reading, Percent)> = [(40, 30), (42, 40), (43, 50), (39, 20)]
-  reversals = quick_reversals(steps.map(((degrees, speed)) => Sample { degrees, speed }))
+  reversals = quick_reversals(trace_of(steps.map(((degrees, speed)) => Sample { degrees, speed })))
   expect count_by_degree(reversals)[39..45] == [0, 1, 1, 1, 1, 0]
 }
 

@@ -3,15 +3,15 @@ import ./samples { three_rows, tower }
 test "the fan goes up by the rising curve, down by the falling one, and stops where it stalls" {
   var curves = three_rows()
   curves.set_stall(20)
-  samples = run(curves, tower, [100, 100, 100, 100, 0, 0, 0])
-  expect samples.map(it => it.degrees) == [22, 35, 42, 47, 50, 39, 33]
+  trace = run(curves, tower, [100, 100, 100, 100, 0, 0, 0])
+  expect trace.degrees == [22, 35, 42, 47, 50, 39, 33]
 
   // At 42 degrees the rising curve asks for 6%, and at 39 the falling one allows 24%.
-  expect samples.map(it => it.speed) == [0, 0, 0, 21, 30, 24, 0]
+  expect trace.speeds == [0, 0, 0, 21, 30, 24, 0]
 }
 
 test "the fan's own cooling feeds back into the temperature" {
   // Half power balances at 22 + 16 + 62.5 / (0.6 + 3.4 * 0.56), which is 62.96.
-  samples = run(three_rows(), tower, List.filled(3600, Percent(50)))
-  expect samples.last() == Sample { degrees: 63, speed: 56 }
+  trace = run(three_rows(), tower, List.filled(3600, Percent(50)))
+  expect trace.at(3599) == Sample { degrees: 63, speed: 56 }
 }

@@ -2,7 +2,7 @@
 import ./curves { Percent, hottest }
 import ./heat { Reading }
 import ./hunting { Band, Reversal }
-import ./replay { Sample }
+import ./replay { Trace }
 import ./workload { Day, Load, hour_seconds }
 
 // A band in which the fan hunts, and what a typical swing there is like.
@@ -22,35 +22,24 @@ pub data Report {
   off_seconds: Int,
   throttled_seconds: Int,
   reversals: List<Reversal>,
-  reversals_by_degree: List<Int>,
   troubles: List<Trouble>,
 }
 
 // The fan is loud at the speed `loud` and above.
-pub fn Report.new(samples: [Sample], day: Day, loud: Percent) -> Report {
-  claim every sample in samples { sample.degrees <= result.peak }
-  claim samples.is_empty() or any sample in samples { sample.degrees == result.peak }
-  claim result.loud_seconds == samples.count(sample => sample.speed >= loud)
+pub fn Report.new(trace: Trace, day: Day, loud: Percent) -> Report {
+  claim every degrees in trace.degrees { degrees <= result.peak }
+  claim trace.degrees.is_empty() or trace.degrees.has(result.peak)
+  claim result.loud_seconds == trace.speeds.count(speed => speed >= loud)
 
-  var peak: Reading = 0, loud_seconds = 0, off_seconds = 0, throttled_seconds = 0
-  for sample in samples {
-    peak = max(peak, sample.degrees)
-    if sample.speed >= loud { loud_seconds += 1 }
-    if sample.speed == 0 { off_seconds += 1 }
-    if sample.degrees == hottest { throttled_seconds += 1 }
-  }
-
-  reversals = hunting.quick_reversals(samples)
-  reversals_by_degree = hunting.count_by_degree(reversals)
-  troubles = hunting.bands(reversals_by_degree).map(band => describe(band, reversals, day))
+  reversals = hunting.quick_reversals(trace)
+  bands = hunting.bands(hunting.count_by_degree(reversals))
   Report {
-    peak,
-    loud_seconds,
-    off_seconds,
-    throttled_seconds,
+    peak: trace.degrees.max() else 0,
+    loud_seconds: trace.speeds.count(speed => speed >= loud),
+    off_seconds: trace.speeds.count(speed => speed == 0),
+    throttled_seconds: trace.degrees.count(degrees => degrees == hottest),
+    troubles: bands.map(band => describe(band, reversals, day)),
     reversals,
-    reversals_by_degree,
-    troubles,
   }
 }
 

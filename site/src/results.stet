@@ -7,5 +7,5 @@ import ./workload
 live day = editor.current.day
 
 pub live demand = workload.demand(@day)
-pub live samples = replay.run(editor.curves, editor.current.machine, @demand)
-pub live summary = Report(@samples, @day, editor.current.loud)
+pub live trace = replay.run(editor.curves, editor.current.machine, @demand)
+pub live summary = Report(@trace, @day, editor.current.loud)

@@ -1,6 +1,7 @@
 // Curves and a computer that several files' tests share.
 import ./curves { Curves, Degrees, Percent, Point, Row }
 import ./heat { Machine }
+import ./replay { Sample, Trace }
 
 pub const tower = Machine { watts: 125, cooler: :tower, room: 22 }
 
@@ -18,4 +19,8 @@ pub fn curves_of(rows: [Row]) -> Curves {
 
 pub fn three_rows() -> Curves {
   curves_of([row((40, 0), (30, 0)), row((50, 30), (45, 40)), row((80, 90), (70, 100))])
+}
+
+pub fn trace_of(samples: [Sample]) -> Trace {
+  Trace { degrees: samples.map(it => it.degrees), speeds: samples.map(it => it.speed) }
 }
