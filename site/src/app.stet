@@ -1,6 +1,6 @@
 import widgets/toasts
 import ./controller_table { ControllerTable }
-import ./curve_chart { CurveChart }
+import ./curve_panel { CurvePanel }
 import ./verdict { Verdict }
 
 view Page() {
@@ -13,7 +13,7 @@ view Page() {
         </p>
       </hgroup>
     </header>
-    <section class="panel" aria-label="Curves"><CurveChart/></section>
+    <CurvePanel/>
     <Verdict/>
     <ControllerTable/>
     <toasts.ToastList/>

@@ -1,5 +1,7 @@
 // The setup that's being edited, and every change that can be made to it.
-import ./curves { Curves, Handle, Point }
+import widgets/toasts
+import ./curves { Curves, Handle, Percent, Point, PointLimit, Refusal }
+import ./presets { Preset }
 import ./setup { Setup }
 
 // A drag is only a preview until it's let go, so points that it has pushed spring back, and an
@@ -32,6 +34,23 @@ pub fn select(handle: Handle) { @picked = handle }
 
 pub fn move(handle: Handle, wanted: Point) { change(it => it.curves.move(handle, wanted)) }
 
+// A number field's arrows step by one, and would never leave the stall zone's edge if each step
+// snapped back to it.
+pub fn set_speed(handle: Handle, typed: Percent) {
+  point = @curves.point(handle)
+  step: Int = Int(typed) - point.percent
+  percent = if step.abs() == 1 {
+    @curves.stepped_speed(point.percent, step)
+  } else {
+    @curves.nearest_speed(typed)
+  }
+
+  move(handle, Point { ..point, percent })
+  if percent != typed {
+    toasts.show("The fan won't turn at {typed}%, so the point is at {percent}%.")
+  }
+}
+
 pub fn begin_drag(handle: Handle) {
   select(handle)
   @drag = Drag { handle, wanted: @current.curves.point(handle) }
@@ -48,3 +67,49 @@ pub fn finish_drag() {
 }
 
 pub fn cancel_drag() { @drag = none }
+
+pub fn set_stall(stall: Percent) {
+  before = copy @current.curves.rows
+  change(it => it.curves.set_stall(stall))
+  if @current.curves.rows != before { toasts.show("Raised the slower points to {stall}%.") }
+}
+
+pub fn set_limit(limit: PointLimit) {
+  extra: Int = Int(@current.curves.rows.size) - limit
+  change(it => it.curves.set_limit(limit))
+  if extra > 0 {
+    toasts.show("Removed {extra.with_noun("point", "points")} to fit the limit.")
+  }
+}
+
+// Adds a point after the selected one, or before it if that's the last.
+pub fn add_point() {
+  handle = Handle { ..@selected, index: min(@selected.index + 1, @current.curves.rows.size - 1) }
+  var longer = copy @current.curves
+  longer.insert(handle.index) catch refusal {
+    toasts.show(explain(refusal), kind: :warning)
+    return
+  }
+
+  change(it => it.curves = copy longer)
+  select(handle)
+}
+
+table explain(refusal: Refusal) -> Str {
+  :table_is_full => "The controller can't hold any more points."
+  :no_room       => "There's no whole degree between this point and its neighbor. Move them apart first."
+}
+
+pub fn remove_point() {
+  index = @selected.index
+  change(it => { _ = it.curves.remove(index) })
+}
+
+pub fn fitted(preset: Preset) -> Curves {
+  preset.curves(@current.curves.stall, @current.curves.limit)
+}
+
+pub fn use_preset(preset: Preset) {
+  chosen = fitted(preset)
+  change(it => it.curves = copy chosen)
+}

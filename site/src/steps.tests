@@ -26,3 +26,8 @@ pub fn slide(tab: BrowserTab, degrees: F64, percent: F64, finger: Int = 1) {
   (x, y) = pixels(tab, degrees, percent)
   tab.finger_move(css("#curve-plot"), x, y, finger: finger)
 }
+
+pub fn enter(tab: BrowserTab, field: Str, entry: Str) {
+  tab.type(field, entry)
+  tab.press("enter")
+}

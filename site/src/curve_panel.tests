@@ -1,0 +1,79 @@
+import test_tabs { css, open_tab }
+import ./steps { enter, factory_rows, table_rows }
+
+with test_tabs
+
+test "a higher stall speed lifts the slow points, and says so" {
+  tab = open_tab("/")
+  enter(tab, "Stall speed", "35")
+  expect table_rows(tab) == ["1 30 35 28 35", "2 40 35 38 35"] + factory_rows[2..]
+  expect tab.is_visible("Raised the slower points to 35%.")
+  expect tab.is_visible("Won't turn below 35%")
+}
+
+test "a lower limit trims the table, and then no point can be added" {
+  tab = open_tab("/")
+  tab.focus("Rising point 5")
+  enter(tab, "Point limit", "3")
+  expect table_rows(tab) == ["1 30 25 28 25", "2 70 58 68 58", "3 85 100 83 100"]
+  expect tab.is_visible("Removed 2 points to fit the limit.") and tab.is_visible("Point 3")
+  tab.click("Add a point")
+  expect tab.is_visible("The controller can't hold any more points.")
+  expect tab.is_visible("3 of 3 points. Every speed is off, or at least 20%.")
+}
+
+test "an entry that isn't a whole number in range changes nothing" {
+  tab = open_tab("/")
+  for field in ["Stall speed", "Point limit", "Point's temperature", "Point's speed"] {
+    for entry in ["", "-3", "30.5", "101"] { enter(tab, field, entry) }
+  }
+
+  expect table_rows(tab) == factory_rows
+  expect tab.is_visible("5 of 8 points. Every speed is off, or at least 20%.")
+}
+
+test "the fields move the selected point, and show where it really went" {
+  tab = open_tab("/")
+  tab.focus("Falling point 2")
+  tab.click("Rising")
+  enter(tab, "Point's temperature", "45")
+  enter(tab, "Point's speed", "12")
+  expect table_rows(tab)[..2] == ["1 30 20 28 25", "2 45 20 38 28"]
+  expect tab.value("Point's speed") == "20"
+  expect tab.is_visible("The fan won't turn at 12%, so the point is at 20%.")
+}
+
+test "the speed field's own arrows get across the stall zone" {
+  tab = open_tab("/")
+  enter(tab, "Point's speed", "0")
+  enter(tab, "Point's speed", "1")
+  expect tab.value("Point's speed") == "20"
+  enter(tab, "Point's speed", "19")
+  expect tab.value("Point's speed") == "0"
+}
+
+test "a point is added after the selected one, and the last two can't be removed" {
+  tab = open_tab("/")
+  tab.click("Add a point")
+  expect table_rows(tab)[2..5] == ["3 54 54 52 54", "4 62 56 60 56", "5 70 58 68 58"]
+  expect tab.is_visible("Point 4")
+  for _ in 0..4 { tab.click("Remove the point") }
+  expect table_rows(tab) == factory_rows[..2] and tab.is_disabled("Remove the point")
+}
+
+test "a preset is fitted to the stall speed and the limit" {
+  tab = open_tab("/")
+  enter(tab, "Stall speed", "40")
+  enter(tab, "Point limit", "2")
+  tab.click("Plateaus")
+  expect table_rows(tab) == ["1 30 40 24 40", "2 95 100 84 100"]
+}
+
+test "a fan that never turns is calm, but the page warns of the heat" {
+  tab = open_tab("/")
+  expect tab.count(css(".verdict .alert")) == 0
+  tab.focus("Falling point 5")
+  enter(tab, "Point's speed", "0")
+  expect tab.texts(css(".figure")) == ["100 °C", "None", "0", "24 h 0 min"]
+  expect tab.is_visible("The fan doesn't hunt") and tab.has_text(css(".verdict .alert"), "Too hot")
+}
