@@ -1,10 +1,33 @@
+import icons { Icon }
+import widgets/shortcuts
 import widgets/toasts
 import ./controller_table { ControllerTable }
 import ./curve_panel { CurvePanel }
+import ./editor
 import ./verdict { Verdict }
 
+type Shortcut = undo | redo | cancel_drag
+
+fn commands() -> List<shortcuts.Command<Shortcut>> {
+  [
+    shortcuts.Command { id: Shortcut.undo, label: "Undo", keys: "mod+z" },
+    shortcuts.Command { id: Shortcut.redo, label: "Redo", keys: "mod+shift+z" },
+    shortcuts.Command { id: Shortcut.cancel_drag, label: "Cancel a drag", keys: "escape" },
+  ]
+}
+
+fn run(shortcut: Shortcut) {
+  match shortcut {
+    :undo => editor.step_back()
+    :redo => editor.step_forward()
+    :cancel_drag => editor.cancel_drag()
+  }
+}
+
 view Page() {
-  <main>
+  var listener = shortcuts.Listener()
+
+  <main on.keydown={if @listener.press(event, commands()) is some(shortcut) { run(shortcut) }}>
     <header class="bar full">
       <hgroup>
         <h1>"Quiet Fan Curve"</h1>
@@ -12,6 +35,14 @@ view Page() {
           "Pull the two curves apart until the fan stops surging. Between them, it holds its speed."
         </p>
       </hgroup>
+      <div class="row">
+        <button class="ghost" disabled={not editor.can_undo} on.click={editor.step_back()}>
+          <Icon name={icons.undo_2}/>"Undo"
+        </button>
+        <button class="ghost" disabled={not editor.can_redo} on.click={editor.step_forward()}>
+          <Icon name={icons.redo_2}/>"Redo"
+        </button>
+      </div>
     </header>
     <CurvePanel/>
     <Verdict/>

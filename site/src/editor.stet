@@ -1,4 +1,6 @@
 // The setup that's being edited, and every change that can be made to it.
+import storage
+import extra/undo
 import widgets/toasts
 import ./curves { Curves, Handle, Percent, Point, PointLimit, Refusal }
 import ./presets { Preset }
@@ -10,24 +12,52 @@ data Drag { handle: Handle, wanted: Point }
 
 var drag: Drag? = none
 var picked = Handle { side: :falling, index: 2 }
+var history = undo.History<Setup>.new()
 
-pub var current = Setup {}
+live saved = storage.slot("setup", Setup {}, on.outside_change: forget_edits())
+
+pub live current = @saved.value
+pub live can_undo = @history.can_undo()
+pub live can_redo = @history.can_redo()
 pub live curves = with_drag(@current.curves, @drag)
 
 // The row that was picked may since have been removed.
 pub live selected = Handle { ..@picked, index: min(@picked.index, @current.curves.rows.size - 1) }
 
 fn with_drag(take settled: Curves, held: Drag?) -> Curves {
-  if held is some(Drag { handle, wanted }) { settled.move(handle, wanted) }
+  if held is some(Drag { handle, wanted }) and handle.index < settled.rows.size {
+    settled.move(handle, wanted)
+  }
+
   settled
 }
 
 // Every edit comes through here.
 pub fn change(make_change: fn(edit Setup)) {
   cancel_drag()
-  var next = @current
+  var next = copy @current
   make_change(edit next)
-  @current = next
+  if next == @current { return }
+  @history.record(@current)
+  @saved.set(next)
+}
+
+pub fn step_back() {
+  cancel_drag()
+  var next = copy @current
+  if @history.undo(edit next) { @saved.set(next) }
+}
+
+pub fn step_forward() {
+  cancel_drag()
+  var next = copy @current
+  if @history.redo(edit next) { @saved.set(next) }
+}
+
+// Another tab has saved. An Undo here would erase its work, and a held point may be gone.
+fn forget_edits() {
+  cancel_drag()
+  @history.clear()
 }
 
 pub fn select(handle: Handle) { @picked = handle }

@@ -1,0 +1,74 @@
+import json
+import test_tabs { open_blank_tab, open_tab }
+import ./steps { aim, enter, factory_rows, table_rows }
+
+with test_tabs
+
+test "a whole drag is one step to undo, and a mere click is none" {
+  tab = open_tab("/")
+  tab.click("Rising point 3")
+  expect tab.is_disabled("Undo")
+  aim(tab, 54.0, 54.0)
+  tab.pointer_down()
+  aim(tab, 57.0, 50.0)
+  aim(tab, 60.0, 40.0)
+  tab.pointer_up()
+  tab.press("ctrl+z")
+  expect table_rows(tab) == factory_rows and tab.is_disabled("Undo")
+  tab.press("ctrl+shift+z")
+  expect table_rows(tab)[2] == "3 60 40 52 54"
+}
+
+test "Escape drops a drag, though the pointer goes on moving" {
+  tab = open_tab("/")
+  aim(tab, 54.0, 54.0)
+  tab.pointer_down()
+  aim(tab, 60.0, 40.0)
+  tab.press("escape")
+  aim(tab, 65.0, 40.0)
+  tab.pointer_up()
+  expect table_rows(tab) == factory_rows and tab.is_disabled("Undo")
+}
+
+test "Undo brings back the points that a lower limit removed, and a reload keeps them" {
+  tab = open_tab("/")
+  enter(tab, "Stall speed", "22")
+  enter(tab, "Point limit", "2")
+  tab.click("Undo")
+  tab.reload()
+  expect table_rows(tab) == factory_rows
+  expect tab.value("Point limit") == "8" and tab.value("Stall speed") == "22"
+}
+
+test "two tabs share one setup, and neither undoes the other's work" {
+  (first, second) = (open_tab("/"), open_tab("/"))
+  enter(first, "Stall speed", "22")
+  enter(second, "Point limit", "6")
+  expect first.is_visible("5 of 6 points. Every speed is off, or at least 22%.")
+  expect first.is_disabled("Undo")
+}
+
+test "a drag ends if another tab removes its point" {
+  tab = open_tab("/")
+  aim(tab, 70.0, 58.0)
+  tab.pointer_down()
+  aim(tab, 75.0, 58.0)
+  tab.store(:local, "setup", json.encode(Setup { curves: Preset.factory.curves(20, 2) }))
+  aim(tab, 78.0, 58.0)
+  tab.pointer_up()
+  expect table_rows(tab) == ["1 30 25 28 25", "2 85 100 83 100"]
+}
+
+test "a saved setup that breaks a rule gives way to the factory's" {
+  tab = open_blank_tab()
+  tab.store(:local, "setup", json.encode(Setup {}).replace(`"percent":25`, `"percent":5`))
+  tab.visit("/")
+  expect table_rows(tab) == factory_rows
+}
+
+test "the page still works when nothing can be saved" {
+  tab = open_tab("/")
+  tab.set_storage_full(true)
+  enter(tab, "Point limit", "2")
+  expect table_rows(tab).size == 2
+}
