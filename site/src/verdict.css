@@ -27,3 +27,5 @@ li small { display: block; color: var(--muted-foreground) }
 @media screen and (width > 62rem) {
   .verdict { contain: size; overflow-y: auto }
 }
+
+.primary { flex: none; margin-top: auto }

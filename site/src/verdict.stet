@@ -1,8 +1,40 @@
 // What the replayed day was like.
 import icons { Icon }
-import ./report { Trouble }
+import widgets/toasts
+import ./calming
+import ./editor
+import ./report { Report, Trouble }
 import ./results
 import ./words
+
+table Figure | label: Str {
+  peak       | "Peak temperature"
+  loud       | "Time spent loud"
+  reversals  | "Quick reversals"
+  stopped    | "Time stopped"
+}
+
+fn Figure.read_from(self, summary: Report) -> Text {
+  match self {
+    :peak => "{summary.peak} °C"
+    :loud => words.time_spent(summary.loud_seconds)
+    :reversals => summary.reversals.size.with_commas()
+    :stopped => words.time_spent(summary.off_seconds)
+  }
+}
+
+fn calm() {
+  gap = calming.calming_gap(editor.current.curves, editor.current.machine, results.demand) else {
+    toasts.show(
+      "No gap of up to {calming.widest_gap} °C stops it. Try a flatter rising curve.",
+      kind: :warning,
+    )
+    return
+  }
+
+  editor.change(it => it.curves.widen(gap))
+  toasts.show("Widened the gap between the curves to {gap} °C.", kind: :success)
+}
 
 pub view Verdict() {
   live summary = results.summary
@@ -25,25 +57,28 @@ pub view Verdict() {
       </p>
     }
     <dl>
-      <Figure label="Peak temperature" now="{@summary.peak} °C"/>
-      <Figure label="Time spent loud" now={words.time_spent(@summary.loud_seconds)}/>
-      <Figure label="Quick reversals" now={@summary.reversals.size.with_commas()}/>
-      <Figure label="Time stopped" now={words.time_spent(@summary.off_seconds)}/>
+      for figure in Figure.all { <FigureTile figure={figure}/> }
     </dl>
     if @band_count > 0 {
       <ul>
         for i, trouble in @summary.troubles key i { <TroubleRow trouble={trouble}/> }
       </ul>
+      <button class="primary" on.click={calm()}>
+        <Icon name={icons.wand_sparkles}/>"Widen the gap until it's calm"
+      </button>
     } else {
       <p class="muted">"There's no temperature at which its speed keeps reversing on this day."</p>
     }
   </section>
 }
 
-view Figure(label: Str, now: Str) {
+view FigureTile(figure: Figure) {
   <div>
-    <dt>{label}</dt>
-    <dd class="figure">{now}</dd>
+    <dt>{figure.label}</dt>
+    <dd class="figure">{figure.read_from(results.summary)}</dd>
+    if not results.is_factory {
+      <dd class="hint">"Factory: {figure.read_from(results.factory_summary)}"</dd>
+    }
   </div>
 }
 

@@ -1,0 +1,43 @@
+import json
+import test_tabs { css, open_blank_tab, open_tab }
+import ./plain_model
+import ./presets
+import ./samples { curves_of, row }
+import ./heat { Machine }
+import ./setup { Setup }
+import ./steps { table_rows }
+
+with test_tabs
+
+test "widening the gap ends the hunting, and moves only the falling curve" {
+  tab = open_tab("/")
+  tab.click("Widen the gap until it's calm")
+  expect tab.is_visible("The fan doesn't hunt") and tab.count(css(".band")) == 0
+  expect tab.is_visible("Widened the gap between the curves to 12 °C.")
+  expect table_rows(tab)
+    == ["1 30 25 20 25", "2 40 28 28 28", "3 54 54 42 54", "4 70 58 58 58", "5 85 100 73 100"]
+}
+
+test "if no gap helps, the page says so and changes nothing" {
+  // The cliff is at the chart's left edge, so the falling curve has nowhere to go.
+  cliff = curves_of([row((20, 20), (20, 20)), row((21, 100), (21, 100))])
+  tab = open_blank_tab()
+  tab.store(:local, "setup", json.encode(Setup { curves: cliff, machine: Machine { room: 5 } }))
+  tab.visit("/")
+  tab.click("Widen the gap until it's calm")
+  expect tab.is_visible("No gap of up to 25 °C stops it. Try a flatter rising curve.")
+  expect tab.is_disabled("Undo")
+}
+
+test "other curves are compared with the factory's" {
+  expect plain_model.figures(Setup { curves: presets.Preset.silent_idle.curves(20, 8) })
+    == plain_model.Figures { peak: 89, loud: 1739, off: 49_855, reversals: 1 }
+  tab = open_tab("/")
+  tab.click("Silent idle")
+  expect tab.texts(css(".verdict dl > div")) == [
+    "Peak temperature 89 °C Factory: 82 °C",
+    "Time spent loud 29 min Factory: 2 h 57 min",
+    "Quick reversals 1 Factory: 3,275",
+    "Time stopped 13 h 51 min Factory: None",
+  ]
+}
