@@ -4,6 +4,8 @@ import widgets/toasts
 import ./controller_table { ControllerTable }
 import ./curve_panel { CurvePanel }
 import ./editor
+import ./machine_panel { MachinePanel }
+import ./replay_panel { ReplayPanel }
 import ./verdict { Verdict }
 
 type Shortcut = undo | redo | cancel_drag
@@ -46,7 +48,9 @@ view Page() {
     </header>
     <CurvePanel/>
     <Verdict/>
+    <ReplayPanel/>
     <ControllerTable/>
+    <MachinePanel/>
     <toasts.ToastList/>
   </main>
 }
