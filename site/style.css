@@ -60,6 +60,8 @@ label.inline input { width: 4.1rem; min-width: 0; padding-inline: 0.5rem }
 .swatch { display: inline-block; width: 1.1rem; border-top: 3px solid var(--tone) }
 .swatch.falling { border-top-style: dashed }
 
+.heat { --tone: var(--heat) }
+.speed { --tone: var(--calm) }
 .rising { --tone: var(--rising) }
 .falling { --tone: var(--falling) }
 
@@ -78,6 +80,7 @@ label.inline input { width: 4.1rem; min-width: 0; padding-inline: 0.5rem }
 .plot > span { position: absolute; white-space: nowrap; pointer-events: none }
 .plot > .x-label { top: calc(100% + 0.3rem); translate: -50% 0 }
 .plot > .y-label { right: calc(100% + 0.45rem); translate: 0 50% }
+.playhead { stroke: var(--foreground); stroke-width: 1.5 }
 .grid-line { stroke: var(--grid) }
 .loud-line { stroke: var(--muted-foreground); stroke-dasharray: 4 4 }
 

@@ -3,6 +3,9 @@
 .curve { fill: none; stroke: var(--tone); stroke-width: 3; stroke-linejoin: round }
 .curve.falling { stroke-width: 2.5; stroke-dasharray: 8 4 }
 .gap { fill: var(--falling); opacity: 0.13 }
+.trail, .now { fill: none; stroke: var(--calm); stroke-linecap: round; stroke-linejoin: round }
+.trail { stroke-width: 5; opacity: 0.35 }
+.now { stroke-width: 12 }
 .loud-label { left: 0.5rem }
 
 .stall {

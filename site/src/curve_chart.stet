@@ -3,10 +3,12 @@ import ./curves { Side, coolest, hottest }
 import ./editor
 import ./handles { Handles, across }
 import ./hunting { Band }
+import ./player
 import ./results
 import ./words
 
 const span = hottest - coolest
+const trail_seconds = 15
 
 // A curve's corners from edge to edge, as SVG points.
 fn corners(side: Side) -> List<Text> {
@@ -54,7 +56,24 @@ view Drawing() {
     <polygon class="gap" points={(corners(:rising) + corners(:falling).reversed()).join(" ")}/>
     <polyline class="curve falling" points={corners(:falling).join(" ")}/>
     <polyline class="curve rising" points={corners(:rising).join(" ")}/>
+    <Trail/>
   </svg>
+}
+
+// Where the replay is now, and where it has just been.
+view Trail() {
+  live count = min(player.second, trail_seconds) + 1
+  live places = List.filled_by(@count, ago => place_at(player.second - ago))
+
+  <polyline class="trail" points={@places.reversed().join(" ")}/>
+
+  // A circle would be stretched with the chart, but a line's round cap isn't.
+  <path class="now" d="M{@places[0]}h0.001"/>
+}
+
+fn place_at(second: Int) -> Text {
+  sample = results.trace.at(second)
+  "{max(sample.degrees, coolest)},{100 - sample.speed}"
 }
 
 // A reading stands for the half degree on each side of it.

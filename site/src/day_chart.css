@@ -6,6 +6,13 @@
 polygon { fill: var(--tone); fill-opacity: 0.5; stroke: var(--tone); stroke-width: 1.25 }
 #day-reversals { fill: var(--hunting); opacity: 0.17 }
 
+input { position: absolute; inset: 0; width: 100%; height: 100%; margin: 0; padding: 0; opacity: 0; appearance: none; cursor: ew-resize }
+input::-webkit-slider-thumb { width: 1px; height: 11rem; border: 0; appearance: none }
+input::-moz-range-thumb { width: 1px; height: 11rem; border: 0 }
+
+.marker { position: absolute; inset-block: -0.25rem; width: 2px; margin-left: -1px; background: var(--foreground); pointer-events: none }
+input:focus-visible + .marker { outline: 3px solid var(--calm) }
+
 .hours { display: grid; grid-template-columns: repeat(24, minmax(0, 1fr)); gap: 2px }
 
 .hours button {

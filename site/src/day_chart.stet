@@ -1,8 +1,10 @@
 // The whole day at a glance, over the hours that set its workload.
 import icons { Icon }
 import ./editor
+import ./player
 import ./results
 import ./timeline
+import ./words
 import ./workload { Load, day_hours, day_seconds }
 
 table next_load(load: Load) -> Load {
@@ -24,6 +26,7 @@ pub view DayChart() {
         <line class="loud-line" x1="0" x2={day_seconds} y1={@loud_y} y2={@loud_y}/>
         <polygon id="day-speeds" class="speed" points={timeline.ribbon(results.trace.speeds)}/>
       </Lane>
+      <Scrubber/>
     </div>
     <Hours/>
   </div>
@@ -42,6 +45,20 @@ view Lane(label: Str, unit: Str, children: view()) {
       <span class="y-label" style.bottom="{level}%">"{level}{unit}"</span>
     }
   </div>
+}
+
+// An unseen slider lies over the lanes, so that the pointer and the keys both move the playhead.
+view Scrubber() {
+  <input
+    type="range"
+    aria-label="Time of day"
+    aria-valuetext={words.clock_time(player.second)}
+    min="0"
+    max={day_seconds / 60 - 1}
+    value={player.second / 60}
+    on.input={player.seek(value * 60)}
+  />
+  <div class="marker" style.left="{F64(player.second) * 100.0 / F64(day_seconds)}%"></div>
 }
 
 view Hours() {

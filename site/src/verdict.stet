@@ -3,6 +3,7 @@ import icons { Icon }
 import widgets/toasts
 import ./calming
 import ./editor
+import ./player
 import ./report { Report, Trouble }
 import ./results
 import ./words
@@ -34,6 +35,13 @@ fn calm() {
 
   editor.change(it => it.curves.widen(gap))
   toasts.show("Widened the gap between the curves to {gap} °C.", kind: :success)
+}
+
+fn watch(trouble: Trouble) {
+  player.seek(trouble.example)
+  player.set_pace(:real)
+  player.play()
+  Window.scroll_into_view("player")
 }
 
 pub view Verdict() {
@@ -91,5 +99,12 @@ view TroubleRow(trouble: Trouble) {
         "{trouble.load.label}: swings by about {trouble.swing_points}% every {trouble.swing_seconds} s"
       </small>
     </p>
+    <button
+      class="small"
+      aria-label="Replay {words.band_name(trouble.band)}"
+      on.click={watch(trouble)}
+    >
+      <Icon name={icons.play}/>"Replay"
+    </button>
   </li>
 }

@@ -14,3 +14,7 @@ expect [3590, 10_630].map(time_spent) == ["1 h 0 min", "2 h 57 min"]
 pub fn band_name(band: Band) -> Text {
   if band.low == band.high { "{band.low} °C" } else { "{band.low}–{band.high} °C" }
 }
+
+pub fn clock_time(second: Int) -> Text {
+  "{(second / 3600).zero_pad(2)}:{(second / 60 % 60).zero_pad(2)}"
+}
