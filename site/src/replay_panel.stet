@@ -5,6 +5,7 @@ import ./day_chart { DayChart }
 import ./editor
 import ./fan { Fan }
 import ./player { Pace }
+import ./sound { ListenButton }
 import ./words
 import ./workload { hour_seconds }
 
@@ -48,6 +49,7 @@ view Controls() {
         <Icon name={icons.play}/>"Play"
       }
     </button>
+    <ListenButton/>
     <div class="segmented" role="group" aria-label="Pace">
       for pace in Pace.all {
         <button aria-pressed={player.pace == pace} on.click={player.set_pace(pace)}>
