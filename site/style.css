@@ -28,6 +28,7 @@ main {
 
 main > .full { grid-column: 1 / -1 }
 
+h1, h2, p { margin-block: 0 }
 h1 { font-size: 1.5rem; letter-spacing: -0.02em }
 h2 { font-size: 1.05rem }
 
@@ -39,6 +40,8 @@ h2 { font-size: 1.05rem }
   align-items: center;
   justify-content: space-between;
 }
+
+.bar hgroup { flex: 1 1 20rem }
 
 .panel {
   display: flex;
@@ -84,6 +87,7 @@ label.inline input { width: 4.1rem; min-width: 0; padding-inline: 0.5rem }
 .grid-line { stroke: var(--grid) }
 .loud-line { stroke: var(--muted-foreground); stroke-dasharray: 4 4 }
 
+.printed :is(div, table, tr, th, td) { background: none }
 .printed :is(th, td) { white-space: normal }
 .printed td { font-size: 1rem; font-weight: 600 }
 .printed td:is(:nth-child(2), :nth-child(3)) { color: var(--rising) }

@@ -34,7 +34,8 @@ view Page() {
       <hgroup>
         <h1>"Quiet Fan Curve"</h1>
         <p>
-          "Pull the two curves apart until the fan stops surging. Between them, it holds its speed."
+          "The fan speeds up along the orange curve, slows down along the blue one, and holds its "
+          "speed between them. Pull them apart until it stops surging."
         </p>
       </hgroup>
       <div class="row">

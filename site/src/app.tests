@@ -32,3 +32,23 @@ test "the bands and the stall zone are drawn where their numbers say" {
   expect (band.width / plot.width * 80.0 - 18.0).abs() < 0.1
   expect (tab.bounding_box(css(".stall")).height / plot.height - 0.2).abs() < 0.005
 }
+
+test "the page fits a phone" {
+  tab = open_tab("/")
+  tab.resize(360, 740)
+  expect not tab.overflows_horizontally(css("html, .panel"))
+  table = tab.bounding_box(css("table"))
+  expect table.x + table.width <= 360.0
+}
+
+test "the chart keeps its place and size as the report changes" {
+  tab = open_tab("/")
+  before = tab.bounding_box(css("#curve-plot"))
+  tab.click("Silent idle")
+  expect tab.bounding_box(css("#curve-plot")) == before
+}
+
+test "random use never breaks the page" {
+  set_time_limit(120s)
+  open_tab("/").run_random_steps(60)
+}

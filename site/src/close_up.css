@@ -2,7 +2,6 @@
 .row { gap: 0.2rem 1rem }
 h2 { margin-right: auto; color: var(--foreground) }
 .swatch { margin-right: 0.35rem; vertical-align: middle }
-.unused { display: none }
 .plot { flex: 1; min-height: 8.5rem; margin: 0.75rem 0 1.3rem 2.4rem }
 polyline { fill: none; stroke: var(--tone); stroke-width: 1.5; stroke-linejoin: round }
 polyline.speed { stroke-width: 2.5 }

@@ -36,7 +36,7 @@ pub view ControllerTable() {
   ]
   live table = data_table.table(printout.entries(@curves), entry => "{entry.number}", @columns)
 
-  <section class="panel printed" aria-label="Controller table">
+  <section id="controller-table" class="panel printed" aria-label="Controller table">
     <div class="bar">
       <h2>"Controller table"</h2>
       <div class="row">
@@ -47,7 +47,7 @@ pub view ControllerTable() {
         <button class="small" on.click={Window.print()}><Icon name={icons.printer}/>"Print"</button>
       </div>
     </div>
-    <p id="table-limits">
+    <p>
       "{@curves.rows.size} of {@curves.limit} points. Every speed is off, or at least {@curves.stall}%."
     </p>
     <data_table.Table table={@table} label="Points" cards={false}/>

@@ -5,7 +5,8 @@
 .gap { fill: var(--falling); opacity: 0.13 }
 .trail, .now { fill: none; stroke: var(--calm); stroke-linecap: round; stroke-linejoin: round }
 .trail { stroke-width: 5; opacity: 0.35 }
-.now { stroke-width: 12 }
+.now { stroke-width: 9 }
+.now-label { color: var(--calm); font-weight: 600; translate: calc(-100% - 5px) -3px }
 .loud-label { left: 0.5rem }
 
 .stall {

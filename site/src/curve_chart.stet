@@ -35,6 +35,13 @@ pub view CurveChart() {
     for percent in 0..=100 by 20 {
       <span class="y-label" style.bottom="{percent}%">"{percent}%"</span>
     }
+    <span
+      class="now-label"
+      style.left="{across(F64(player.sample.degrees))}%"
+      style.bottom="{player.sample.speed}%"
+    >
+      {words.clock_time(player.second)}
+    </span>
     <Handles/>
   </div>
 }

@@ -1,1 +1,2 @@
 .pairs { display: grid; grid-template-columns: repeat(2, minmax(0, 1fr)); gap: 0.75rem; align-items: end }
+.pairs + h2 { margin-top: 0.75rem }

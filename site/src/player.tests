@@ -51,6 +51,10 @@ test "the readout, the close-up and the mark on the curves show the same second"
   (degrees, speed) = (trace.degrees[72_060], trace.speeds[72_060])
   expect tab.texts(css("#now p")) == ["20:01:00 Gaming", "{degrees} °C", "{speed}%"]
   expect tab.texts(css(".close-up .x-label")) == ["20:00", "20:01", "20:02"]
+  shown = trace.speeds[72_000..72_180]
+  expect shown.all(level => level >= 63) and shown.any(level => level > 87)
+  expect tab.texts(css(".close-up .y-label")) == ["60", "80", "100"]
+  expect tab.attribute(css(".close-up .plot > svg"), "viewBox") == "0 0 180 40"
   expect tab.attribute(css(".close-up .playhead"), "x1") == "60"
   expect tab.attribute(css("polyline.speed"), "points")?.contains(" 60,{100 - speed} ") == true
   expect tab.attribute(css(".trail"), "points")?.ends_with(" {degrees},{100 - speed}") == true

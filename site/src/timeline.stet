@@ -20,6 +20,12 @@ fn span_of(values: [Int]) -> Span {
   Span { low, high }
 }
 
+// An axis that has room for every value, and ends on multiples of ten.
+pub fn axis_for(values: [Int]) -> Span {
+  span = span_of(values)
+  Span { low: max(0, span.low - 3) / 10 * 10, high: min(100, span.high + 3).ceil_div(10) * 10 }
+}
+
 // SVG points that go out along each slot's highest value, and back along its lowest.
 pub fn ribbon(values: [Int]) -> Text {
   var top = List<Text>(), bottom = List<Text>()

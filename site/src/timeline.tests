@@ -12,3 +12,9 @@ test "a slot is marked once, however many reversals it has" {
     [300, 599, 900].map(second => Reversal { second, lasted: 5, from: sample, to: sample })
   expect reversal_marks(reversals) == "M300,0h300v100h-300zM900,0h300v100h-300z"
 }
+
+test "an axis is never empty, and stays between 0 and 100" {
+  expect axis_for([35, 52]) == Span { low: 30, high: 60 }
+  expect axis_for([0]) == Span { low: 0, high: 10 }
+  expect axis_for([100]) == Span { low: 90, high: 100 }
+}

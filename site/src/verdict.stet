@@ -76,6 +76,9 @@ pub view Verdict() {
       </button>
     } else {
       <p class="muted">"There's no temperature at which its speed keeps reversing on this day."</p>
+      <button class="primary" on.click={Window.scroll_into_view("controller-table")}>
+        <Icon name={icons.arrow_down}/>"Go to the controller table"
+      </button>
     }
   </section>
 }
