@@ -1,4 +1,4 @@
-import test_tabs { css, open_tab }
+import test_tabs { css, open_blank_tab, open_tab }
 import ./plain_model
 import ./setup { Setup }
 import ./steps { aim, factory_rows, slide, table_rows, touch }
@@ -71,4 +71,28 @@ test "the arrow keys move a point, and step across the stall zone" {
   tab.press("up")
   tab.press("shift+left")
   expect table_rows(tab)[0] == "1 26 20 26 25"
+}
+
+test "a falling point can be pulled out from under its rising twin by its ring" {
+  tab = open_tab("/")
+  tab.press_in("Rising point 3", "shift+left")
+  expect table_rows(tab)[2] == "3 49 54 49 54"
+  aim(tab, 47.7, 54.0)
+  tab.pointer_down()
+  aim(tab, 41.7, 54.0)
+  tab.pointer_up()
+  expect table_rows(tab)[2] == "3 49 54 43 54"
+}
+
+test "on a phone, a finger between two twins gets the one on the selected curve" {
+  tab = open_blank_tab()
+  tab.add_touch_screen()
+  tab.resize(390, 800)
+  tab.visit("/")
+  (side, moved) = each(("Falling", "3 54 54 52 64"), ("Rising", "3 54 64 52 64"))
+  tab.tap(side)
+  touch(tab, 53.0, 54.0)
+  slide(tab, 53.0, 64.0)
+  tab.finger_up()
+  expect table_rows(tab)[2] == moved
 }

@@ -66,3 +66,13 @@ test "a band's button plays a time when the fan hunts there" {
   tab.click("Replay 69–82 °C")
   expect clock(tab).ends_with("Gaming") and tab.is_visible("Pause")
 }
+
+test "a press on the day's chart moves the playhead there" {
+  tab = open_tab("/")
+  day = tab.bounding_box(css(".lanes"))
+  tab.point_at(css(".lanes"), day.width * 20.5 / 24.0, 20.0)
+  tab.pointer_down()
+  tab.pointer_up()
+  expect "20:28" <= clock(tab) <= "20:32"
+  expect (tab.bounding_box(css(".marker")).x - day.x - day.width * 20.5 / 24.0).abs() < 3.0
+}
