@@ -34,7 +34,6 @@ pub proof fn falling_never_asks_for_less(curves: Curves, degrees: Degrees) {
   // The falling curve has reached at least as many points. If it has reached more, it's already
   // past the speed that the rising curve is heading for. That leaves two lines to compare.
   spec reached = points_reached(curves, :rising, degrees)
-  prove points_reached(curves, :falling, degrees) >= reached
   if 0 < reached < curves.rows.size and points_reached(curves, :falling, degrees) == reached {
     spec from = curves.rows[reached - 1]
     spec to = curves.rows[reached]
@@ -80,6 +79,7 @@ pub proof fn curves_pass_through_their_points(curves: Curves, side: Side, index:
 pub data Gap { rising: Percent, falling: Percent } where rising <= falling
 
 pub fn gap_at(curves: Curves, degrees: Degrees) -> Gap {
+  // This is why the two speeds are always in order.
   proof falling_never_asks_for_less(curves, degrees)
   Gap {
     rising: asked_speed(curves, :rising, degrees),

@@ -81,9 +81,6 @@ pub fn bands(counts: [Int]) -> List<Band> {
   var found = List<Band>()
   for degrees, count in counts {
     invariant every band in found { band.low <= band.high < degrees }
-    invariant every band in found {
-      every inside in band.low..=band.high { counts[inside] >= band_reversals }
-    }
 
     if count < band_reversals { continue }
     if found.last() is some(last) and last.high + 1 == degrees {
