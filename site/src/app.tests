@@ -9,6 +9,8 @@ test "the first screen draws the factory curves" {
   expect tab.attribute(css(".curve.rising"), "points") == "20,75 30,75 40,72 54,46 70,42 85,0 100,0"
   expect tab.attribute(css(".curve.falling"), "points")
     == "20,75 28,75 38,72 52,46 68,42 83,0 100,0"
+  expect tab.attribute(css(".gap"), "points")
+    == "20,75 30,75 40,72 54,46 70,42 85,0 100,0 100,0 83,0 68,42 52,46 38,72 28,75 20,75"
   expect tab.attribute(css("#curve-plot .loud-line"), "y1") == "40"
 }
 

@@ -30,3 +30,12 @@ test "a printout has the table alone" {
   expect tab.texts(css("tbody tr")).size == 5
   expect not tab.is_visible(css("#curve-plot")) and not tab.is_visible("Print")
 }
+
+test "an edit reaches the copy and the download" {
+  tab = open_tab("/")
+  tab.press_in("Falling point 2", "shift+up")
+  tab.click("Copy")
+  tab.click("Download")
+  edited = factory_csv.replace("2,40,28,38,28", "2,40,28,38,33")
+  expect tab.copied() == edited and tab.downloads()[0].text() == edited
+}

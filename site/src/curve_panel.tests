@@ -1,5 +1,9 @@
 import test_tabs { css, open_tab }
+import ./plain_model
+import ./samples { curves_of, row }
+import ./setup { Setup }
 import ./steps { enter, factory_rows, table_rows }
+import ./words { time_spent }
 
 with test_tabs
 
@@ -76,4 +80,7 @@ test "a fan that never turns is calm, but the page warns of the heat" {
   enter(tab, "Point's speed", "0")
   expect tab.texts(css(".figure")) == ["100 °C", "None", "0", "24 h 0 min"]
   expect tab.is_visible("The fan doesn't hunt") and tab.has_text(css(".verdict .alert"), "Too hot")
+  no_fan = Setup { curves: curves_of([row((20, 0), (20, 0)), row((99, 0), (99, 0))]) }
+  throttled = time_spent(plain_model.figures(no_fan).throttled)
+  expect tab.has_text(css(".verdict .alert"), "down for {throttled}.")
 }

@@ -16,6 +16,11 @@ test "the ribbons run from the cold start to the day's peak" {
 
   // At 82 degrees the rising curve asks for 58 + 42 * 12 / 15.
   expect extremes(tab, "#day-speeds") == (some(25), some(91))
+
+  // At 89 degrees this one asks for 55 + 45 / 7.
+  tab.click("Silent idle")
+  expect extremes(tab, "#day-degrees") == (some(22), some(89))
+  expect extremes(tab, "#day-speeds") == (some(0), some(61))
 }
 
 test "an hour goes round the three loads, and the day is replayed" {

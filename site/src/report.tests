@@ -56,6 +56,7 @@ test "a whole day agrees with the plain model" {
     peak: report.peak,
     loud: report.loud_seconds,
     off: report.off_seconds,
+    throttled: report.throttled_seconds,
     reversals: report.reversals.size,
   }
 }
