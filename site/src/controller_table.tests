@@ -31,9 +31,12 @@ test "a printout has the table alone" {
   expect not tab.is_visible(css("#curve-plot")) and not tab.is_visible("Print")
 }
 
-test "an edit reaches the copy and the download" {
+test "an edit reaches the table, the copy and the download" {
   tab = open_tab("/")
   tab.press_in("Falling point 2", "shift+up")
+
+  // All five numbers differ, so no two columns could change places unnoticed.
+  expect tab.texts(css("tbody tr"))[1] == "2 40 28 38 33"
   tab.click("Copy")
   tab.click("Download")
   edited = factory_csv.replace("2,40,28,38,28", "2,40,28,38,33")
