@@ -64,6 +64,14 @@ fn climbs(from: Row, to: Row, rows_apart: Int) -> Bool {
 
 // Makes curves for a fan that never stalls, or returns none if the rows break a rule.
 pub fn Curves.from_rows(rows: [Row]) -> Curves? {
+  claim if result is some(made) {
+    made.rows == rows and made.stall == 0 and made.limit == most_points
+  }
+
+  claim if result is none {
+    every valid: Curves { valid.rows != rows }
+  }
+
   if not (fewest_points <= rows.size <= most_points and rows.all(is_paired)) { return none }
   for later in 0..rows.size {
     for earlier in 0..later {
@@ -82,6 +90,11 @@ pub fn Curves.point(self, handle: Handle) -> Point {
 
 // A speed that's too low to turn the fan becomes off or the stall speed, whichever is nearer.
 pub fn Curves.nearest_speed(self, percent: Percent) -> Percent {
+  claim result == 0 or result >= @stall
+  claim every other: Percent {
+    if other == 0 or other >= @stall { (result - percent).abs() <= (other - percent).abs() }
+  }
+
   if percent >= @stall { percent } else if percent * 2 >= @stall { @stall } else { 0 }
 }
 
@@ -98,6 +111,25 @@ pub fn Curves.move(edit self, handle: Handle, wanted: Point) {
     @point(handle).degrees == wanted.degrees
   }
 
+  claim @point(handle).percent == @nearest_speed(wanted.percent)
+
+  // No table of this size has that point any nearer to the degrees that were wanted.
+  claim every other: Curves {
+    if other.rows.size == @rows.size {
+      is_between(wanted.degrees, @point(handle).degrees, other.point(handle).degrees)
+    }
+  }
+
+  // Each point goes no further than it would in any other table with the moved point there.
+  claim every other: Curves {
+    if other.rows.size == @rows.size and other.point(handle) == @point(handle) {
+      every i, was in old @rows {
+        is_on_the_way(was.rising, @rows[i].rising, other.rows[i].rising)
+          and is_on_the_way(was.falling, @rows[i].falling, other.rows[i].falling)
+      }
+    }
+  }
+
   rows_after = @rows.size - 1 - handle.index
   target = Point {
     degrees: wanted.degrees.clamp(coolest + handle.index, hottest - rows_after),
@@ -108,6 +140,15 @@ pub fn Curves.move(edit self, handle: Handle, wanted: Point) {
     rising: pushed(@rows[index].rising, Handle { side: :rising, index }, handle, target),
     falling: pushed(@rows[index].falling, Handle { side: :falling, index }, handle, target),
   })
+}
+
+spec fn is_between(from: Int, value: Int, to: Int) -> Bool {
+  from <= value <= to or to <= value <= from
+}
+
+spec fn is_on_the_way(from: Point, point: Point, to: Point) -> Bool {
+  is_between(from.degrees, point.degrees, to.degrees)
+    and is_between(from.percent, point.percent, to.percent)
 }
 
 // Where the point that `own` names ends up, when the point `mover` goes to `target`.
@@ -133,6 +174,13 @@ pub fn Curves.set_stall(edit self, stall: Percent) {
       and @rows[i].falling.percent >= was.falling.percent
   }
 
+  claim every i, row in old @rows {
+    every side: Side {
+      (was, now) = (row.point(side), @rows[i].point(side))
+      if 0 < was.percent < stall { now == Point { ..was, percent: stall } } else { now == was }
+    }
+  }
+
   @rows =
     @rows.map(row => Row { rising: lifted(row.rising, stall), falling: lifted(row.falling, stall) })
   @stall = stall
@@ -146,6 +194,10 @@ fn lifted(point: Point, stall: Percent) -> Point {
 pub fn Curves.set_limit(edit self, limit: PointLimit) {
   claim @limit == limit and @stall == old @stall and @rows.size == min(old @rows.size, limit)
   claim @rows.first() == old @rows.first() and @rows.last() == old @rows.last()
+  claim if old @rows.size <= limit { @rows == old @rows }
+
+  // Rows always climb, so those that are left are also in their old order.
+  claim every row in @rows { (old @rows).has(row) }
 
   while @rows.size > limit { _ = @remove(straightest_row(@rows)) }
   @limit = limit
@@ -154,6 +206,7 @@ pub fn Curves.set_limit(edit self, limit: PointLimit) {
 fn straightest_row(rows: [Row]) -> Size {
   require rows.size >= 3
   claim 0 < result < rows.size - 1
+  claim every index in 1..rows.size - 1 { bend(rows, result) <= bend(rows, index) }
 
   var best = 1
   for index in 2..rows.size - 1 {
@@ -165,6 +218,9 @@ fn straightest_row(rows: [Row]) -> Size {
 
 // Twice the area by which the curves would change without this row.
 fn bend(rows: [Row], index: Size) -> Int {
+  require 0 < index < rows.size - 1
+  claim never panics
+
   Side.all.sum(side => {
     (a, b, c) = (rows[index - 1].point(side), rows[index].point(side), rows[index + 1].point(side))
     (
@@ -196,6 +252,21 @@ pub fn Curves.insert(edit self, index: Size) {
     @rows == (old @rows)[..index] + [@rows[index]] + (old @rows)[index..]
   }
 
+  claim @stall == old @stall and @limit == old @limit
+  spec has_room = every side: Side {
+    (old @rows)[index].point(side).degrees - (old @rows)[index - 1].point(side).degrees >= 2
+  }
+
+  claim succeeds == (old @rows.size < @limit and has_room)
+  claim if succeeds {
+    every side: Side {
+      (before, after) = (@rows[index - 1].point(side), @rows[index + 1].point(side))
+      added = @rows[index].point(side)
+      added.degrees == (before.degrees + after.degrees) / 2
+        and added.percent == @nearest_speed((before.percent + after.percent) / 2)
+    }
+  }
+
   if @rows.size == @limit { fail Refusal.table_is_full }
   (from, to) = (@rows[index - 1], @rows[index])
   if not climbs(from, to, 2) { fail Refusal.no_room }
@@ -213,8 +284,13 @@ fn Curves.halfway(self, from: Point, to: Point) -> Point {
 
 // Slides each falling point left until it's `gap` degrees from its twin, or runs out of room.
 pub fn Curves.widen(edit self, gap: Size) {
-  claim @rows.size == old @rows.size
+  claim @rows.size == old @rows.size and @stall == old @stall and @limit == old @limit
   claim every i, was in old @rows { @rows[i].rising == was.rising }
+  claim every i, was in old @rows { @rows[i].falling.percent == was.falling.percent }
+  claim every i, was in old @rows { was.width() <= @rows[i].width() <= max(was.width(), gap) }
+
+  // A point only stops short if every degree to its left is taken.
+  claim every i, row in @rows { row.width() >= gap or row.falling.degrees == coolest + i }
 
   @rows = List.filled_by(@rows.size, index => {
     Row { rising, falling } = @rows[index]
@@ -223,8 +299,17 @@ pub fn Curves.widen(edit self, gap: Size) {
   })
 }
 
+spec fn Row.width(self) -> Int { @rising.degrees - @falling.degrees }
+
 // The speed some steps away. A step into the speeds at which the fan stalls goes right across them.
 pub fn Curves.stepped_speed(self, percent: Percent, step: Int) -> Percent {
+  claim result == 0 or result >= @stall
+  claim if @stall <= percent + step <= 100 { result == percent + step }
+
+  // A step never gets stuck, or goes the wrong way.
+  claim if step > 0 { result >= min(percent + step, 100) }
+  claim if step < 0 { result <= max(percent + step, 0) }
+
   next = (percent + step).clamp(0, 100)
   if next == 0 or next >= @stall { next } else if step > 0 { @stall } else { 0 }
 }

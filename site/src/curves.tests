@@ -69,6 +69,19 @@ test "a lower limit drops the row that matters least" {
   expect curves.rows == [start, knee, end]
 }
 
+test "a lower limit keeps a row that bends either curve alone, upward or downward" {
+  (start, end) = (row((40, 20), (30, 40)), row((80, 60), (70, 80)))
+  (knee, straight) = each(
+    (row((60, 30), (50, 60)), row((70, 45), (60, 70))),
+    (row((60, 50), (50, 60)), row((70, 55), (60, 70))),
+    (row((60, 40), (50, 50)), row((70, 50), (60, 65))),
+    (row((60, 40), (50, 70)), row((70, 50), (60, 75))),
+  )
+  var curves = curves_of([start, knee, straight, end])
+  curves.set_limit(3)
+  expect curves.rows == [start, knee, end]
+}
+
 test "a new row goes halfway, but not below the stall speed" {
   var curves = three_rows()
   curves.set_stall(18)
