@@ -1,4 +1,4 @@
-import ./samples { three_rows, tower }
+import ./samples { curves_of, row, three_rows, tower }
 
 test "the fan goes up by the rising curve, down by the falling one, and stops where it stalls" {
   var curves = three_rows()
@@ -14,4 +14,10 @@ test "the fan's own cooling feeds back into the temperature" {
   // Half power balances at 22 + 16 + 62.5 / (0.6 + 3.4 * 0.56), which is 62.96.
   trace = run(three_rows(), tower, List.filled(3600, Percent(50)))
   expect trace.at(3599) == Sample { degrees: 63, speed: 56 }
+}
+
+test "in a room that's colder than the chart, the fan runs at the first point's speed" {
+  curves = curves_of([row((20, 30), (20, 30)), row((30, 80), (30, 80))])
+  trace = run(curves, Machine { room: 5 }, [100, 100, 100, 100])
+  expect trace.degrees == [5, 18, 25, 30] and trace.speeds == [30, 30, 55, 80]
 }
