@@ -32,6 +32,12 @@ test "a reversal sweeps the degrees between the fan's two extremes" {
   expect count_by_degree(reversals)[39..45] == [0, 1, 1, 1, 1, 0]
 }
 
+test "an extreme is at the reading where the fan first reached that speed" {
+  steps: List<(Reading, Percent)> = [(40, 30), (35, 30), (43, 50), (48, 50), (39, 20)]
+  reversals = quick_reversals(trace_of(steps.map(((degrees, speed)) => Sample { degrees, speed })))
+  expect reversals.map(it => it.sweep()) == [Band { low: 40, high: 43 }]
+}
+
 test "a quiet degree parts two bands" {
   expect bands([10, 50, 9, 0, 10]) == [Band { low: 0, high: 1 }, Band { low: 4, high: 4 }]
 }
