@@ -154,17 +154,34 @@ pub proof fn every_surge_is_found(trace: Trace, start: Int, out: Int, back: Int,
   prove quick_reversals(trace).has(swing(heard[first], heard[first + 1]))
 }
 
+pub spec fn Reversal.swept(self, degrees: Int) -> Bool {
+  @from.degrees <= degrees <= @to.degrees or @to.degrees <= degrees <= @from.degrees
+}
+
+pub spec fn hunts_at(reversals: [Reversal], degrees: Int) -> Bool {
+  reversals.count(it => it.swept(degrees)) >= band_reversals
+}
+
 // The temperatures that it swept over.
 fn Reversal.sweep(self) -> Band {
   Band { low: min(@from.degrees, @to.degrees), high: max(@from.degrees, @to.degrees) }
 }
 
 pub fn Reversal.touches(self, band: Band) -> Bool {
+  claim if band.low <= band.high {
+    result == any degrees in band.low..=band.high { @swept(degrees) }
+  }
+
+  spec first = max(@sweep().low, band.low)
+  prove @swept(first) == (first <= @sweep().high)
   @sweep().low <= band.high and band.low <= @sweep().high
 }
 
 // How many reversals swept over each degree, from 0.
 pub fn count_by_degree(reversals: [Reversal]) -> List<Int> {
+  claim result.size == hottest + 1
+  claim every degrees, count in result { count == reversals.count(it => it.swept(degrees)) }
+
   var counts = List.filled(hottest + 1, 0)
   for reversal in reversals {
     sweep = reversal.sweep()
@@ -179,6 +196,7 @@ pub fn bands(counts: [Int]) -> List<Band> {
   require counts.size <= hottest + 1
   claim every degrees, count in counts { is_covered(result, degrees) == (count >= band_reversals) }
   claim every i in 1..result.size { result[i - 1].high + 1 < result[i].low }
+  claim every band in result { band.low <= band.high < counts.size }
 
   var found = List<Band>()
   for degrees, count in counts {

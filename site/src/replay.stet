@@ -46,6 +46,7 @@ fn stepped(take heat: Heat, machine: Machine, power: Percent, speed: Percent) ->
 }
 
 pub fn run(curves: Curves, machine: Machine, demand: [Percent]) -> Trace {
+  claim never panics
   claim result.speeds.size == demand.size
   claim every speed in result.speeds { speed == 0 or speed >= curves.stall }
   claim every second, speed in result.speeds {

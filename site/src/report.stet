@@ -1,9 +1,9 @@
 // The figures that the page gives for a replayed day.
 import ./curves { Percent, hottest }
 import ./heat { Reading }
-import ./hunting { Band, Reversal }
+import ./hunting { Band, Reversal, hunts_at }
 import ./replay { Trace }
-import ./workload { Day, Load, hour_seconds }
+import ./workload { Day, Load, day_seconds, hour_seconds }
 
 // A band in which the fan hunts, and what a typical swing there is like.
 pub data Trouble {
@@ -27,12 +27,34 @@ pub data Report {
 
 // The fan is loud at the speed `loud` and above.
 pub fn Report.new(trace: Trace, day: Day, loud: Percent) -> Report {
+  require trace.speeds.size <= day_seconds
+  claim never panics
   claim every degrees in trace.degrees { degrees <= result.peak }
   claim trace.degrees.is_empty() or trace.degrees.has(result.peak)
   claim result.loud_seconds == trace.speeds.count(speed => speed >= loud)
+  claim result.off_seconds == trace.speeds.count_of(0)
+  claim result.throttled_seconds == trace.degrees.count(degrees => degrees >= hottest)
+  claim result.reversals == hunting.quick_reversals(trace)
+
+  spec found = result.troubles
+  claim every degrees in 0..=hottest {
+    hunts_at(result.reversals, degrees)
+      == any it in found { it.band.low <= degrees <= it.band.high }
+  }
+
+  claim every it in found { it.band.low <= it.band.high }
+  claim every i in 1..found.size { found[i - 1].band.high + 1 < found[i].band.low }
+  claim every trouble in found {
+    trouble.reversals == result.reversals.count(it => it.touches(trouble.band))
+  }
 
   reversals = hunting.quick_reversals(trace)
   bands = hunting.bands(hunting.count_by_degree(reversals))
+  prove every band in bands { hunts_at(reversals, band.low) }
+  prove every band in bands {
+    any it in reversals { it.touches(band) }
+  }
+
   Report {
     peak: trace.degrees.max() else 0,
     loud_seconds: trace.speeds.count(speed => speed >= loud),
@@ -44,17 +66,50 @@ pub fn Report.new(trace: Trace, day: Day, loud: Percent) -> Report {
 }
 
 fn describe(band: Band, reversals: [Reversal], day: Day) -> Trouble {
+  require every it in reversals { 0 <= it.second < day_seconds }
+  require any it in reversals { it.touches(band) }
+  claim never panics
+  claim result.band == band and result.reversals == reversals.count(it => it.touches(band))
+  claim any it in reversals { it.touches(band) and it.second == result.example }
+
+  spec loads = reversals.filter(it => it.touches(band)).map(it => day[it.second / hour_seconds])
+  claim every other in Load.all { loads.count_of(other) <= loads.count_of(result.load) }
+
   inside = reversals.filter(it => it.touches(band))
-  by_load = Load.all.map(load => (load, inside.filter(it => day[it.second / hour_seconds] == load)))
+  by_load = Load.all.map(load => (load, during(load, inside, day)))
   (load, typical) = by_load.max_by(((_, found)) => found.size) else panic("there are three loads")
+  prove every i, other in Load.all { by_load[i].1.size == loads.count_of(other) }
+  prove typical.size == loads.count_of(load)
+  prove every it in typical { inside.has(it) }
+  prove inside.size > 0
+  prove by_load[Int(loads[0])].1.size > 0
+  prove typical.size > 0
+  seconds = typical.map(it => it.second)
+  example = median(seconds)
+  prove seconds.find(example) is some(i)
+    and typical[i].second == example
+    and reversals.has(typical[i])
   Trouble {
     band,
     reversals: inside.size,
     load,
     swing_seconds: median(typical.map(it => it.lasted)),
     swing_points: median(typical.map(it => (Int(it.to.speed) - it.from.speed).abs())),
-    example: median(typical.map(it => it.second)),
+    example,
   }
 }
 
-fn median(numbers: [Int]) -> Int { numbers.sorted()[numbers.size / 2] }
+fn during(load: Load, reversals: [Reversal], day: Day) -> List<Reversal> {
+  require every it in reversals { 0 <= it.second < day_seconds }
+  claim result.size == reversals.map(it => day[it.second / hour_seconds]).count_of(load)
+  claim every it in result { reversals.has(it) }
+
+  reversals.filter(it => day[it.second / hour_seconds] == load)
+}
+
+fn median(numbers: [Int]) -> Int {
+  require not numbers.is_empty()
+  claim numbers.has(result)
+
+  numbers.sorted()[numbers.size / 2]
+}

@@ -40,6 +40,8 @@ table stretch(load: Load, is_burst: Bool) -> Stretch {
 
 // The share of its full power that the chip wants in each second of the day.
 pub fn demand(day: Day) -> List<Percent> {
+  claim result.size == day_seconds
+
   var powers = List<Percent>()
   for hour, load in day { powers.extend(hour_of(load, hour)) }
   powers
