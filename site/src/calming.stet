@@ -1,23 +1,50 @@
 // Searches for a falling curve that stops the hunting.
-import ./curves { Curves, Percent }
+import ./curves { Curves, Percent, hottest }
 import ./heat { Machine }
 import ./hunting
 import ./replay
+import ./report { Report }
+import ./workload { Day }
 
 pub const widest_gap = 25
 
 pub fn hunts(curves: Curves, machine: Machine, demand: [Percent]) -> Bool {
+  spec found = hunting.quick_reversals(replay.run(curves, machine, demand))
+  claim result == any degrees in 0..=hottest { hunting.hunts_at(found, degrees) }
+
   reversals = hunting.quick_reversals(replay.run(curves, machine, demand))
   not hunting.bands(hunting.count_by_degree(reversals)).is_empty()
+}
+
+// So a gap that the search calls calm leaves no band in the report.
+pub proof fn the_search_and_the_report_agree(
+  curves: Curves,
+  machine: Machine,
+  day: Day,
+  loud: Percent,
+) {
+  spec demand = workload.demand(day)
+  spec summary = Report(replay.run(curves, machine, demand), day, loud)
+  claim hunts(curves, machine, demand) == (summary.troubles.size > 0)
 }
 
 // The narrowest gap between the curves, in degrees, at which the fan doesn't hunt. A wider gap
 // isn't always calmer, so each is tried in turn.
 pub fn calming_gap(curves: Curves, machine: Machine, demand: [Percent]) -> Size? {
+  claim if result is some(gap) {
+    gap <= widest_gap and not hunts(curves.widened(gap), machine, demand)
+  }
+
+  claim if result is some(gap) {
+    every narrower in 0..gap { hunts(curves.widened(narrower), machine, demand) }
+  }
+
+  claim if result is none {
+    every gap in 0..=widest_gap { hunts(curves.widened(gap), machine, demand) }
+  }
+
   for gap in 0..=widest_gap {
-    var trial = copy curves
-    trial.widen(gap)
-    if not hunts(trial, machine, demand) { return gap }
+    if not hunts(curves.widened(gap), machine, demand) { return gap }
   }
 
   none

@@ -75,6 +75,28 @@ pub proof fn curves_pass_through_their_points(curves: Curves, side: Side, index:
   claim asked_speed(curves, side, point.degrees) == point.percent
 }
 
+// Calm isn't bought with cooling.
+pub proof fn widening_never_asks_for_less(curves: Curves, gap: Size, side: Side, degrees: Degrees) {
+  spec wider = curves.widened(gap)
+  claim asked_speed(wider, side, degrees) >= asked_speed(curves, side, degrees)
+
+  // The new curve lies to the old one as a falling curve does to its rising one.
+  spec reached = points_reached(curves, side, degrees)
+  if 0 < reached < curves.rows.size and points_reached(wider, side, degrees) == reached {
+    spec from = Row {
+      rising: curves.rows[reached - 1].point(side),
+      falling: wider.rows[reached - 1].point(side),
+    }
+
+    spec to = Row {
+      rising: curves.rows[reached].point(side),
+      falling: wider.rows[reached].point(side),
+    }
+
+    line_stays_above(from, to, degrees)
+  }
+}
+
 // The two curves' speeds at one temperature.
 pub data Gap { rising: Percent, falling: Percent } where rising <= falling
 

@@ -299,6 +299,12 @@ pub fn Curves.widen(edit self, gap: Size) {
   })
 }
 
+pub fn Curves.widened(self, gap: Size) -> Curves {
+  var wider = copy self
+  wider.widen(gap)
+  wider
+}
+
 spec fn Row.width(self) -> Int { @rising.degrees - @falling.degrees }
 
 // The speed some steps away. A step into the speeds at which the fan stalls goes right across them.
