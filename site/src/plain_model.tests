@@ -1,8 +1,10 @@
-// A second working of the day's figures, from README.md's description. It shares only the workload
-// with the page, so keep it apart from the code that it checks.
+// A second working of the day's figures and bands, from README.md's description. It shares only the
+// workload and some types with the page, so keep it apart from the code that it checks.
 import ./curves { Point }
+import ./hunting { Band }
+import ./report { Trouble }
 import ./setup { Setup }
-import ./workload
+import ./workload { Load }
 
 pub data Figures {
   peak: Int = 0,
@@ -23,42 +25,103 @@ fn speed_on(points: [Point], degrees: Int) -> Int {
   speed
 }
 
-pub fn figures(given: Setup) -> Figures {
+// Each second's reading, and each second's speed.
+fn replayed(given: Setup) -> (List<Int>, List<Int>) {
   rising = given.curves.rows.map(row => row.rising)
   falling = given.curves.rows.map(row => row.falling)
   (room, cooler) = (F64(given.machine.room), given.machine.cooler)
-  var chip = room, sink = room, asked = 0, speeds = List<Int>(), peak = 0, throttled = 0
+  var chip = room, sink = room, asked = 0, readings = List<Int>(), speeds = List<Int>()
   for power in workload.demand(given.day) {
     degrees = chip.round().to_int() else panic("the chip's temperature is a number")
     asked = min(max(asked, speed_on(rising, degrees)), speed_on(falling, degrees))
     speed = if asked >= given.curves.stall { asked } else { 0 }
+    readings.push(degrees)
     speeds.push(speed)
-    peak = max(peak, degrees)
-    if degrees >= 100 { throttled += 1 }
     shed = (cooler.still + cooler.blown * F64(speed) / 100.0) * (sink - room)
     gained = (chip - sink) / 32.0 * F64(given.machine.watts)
     chip = min(100.0, 0.6 * chip + 0.4 * (sink + 0.32 * F64(power)))
     sink += (gained - shed) / cooler.capacity
   }
 
+  (readings, speeds)
+}
+
+pub fn figures(given: Setup) -> Figures {
+  (readings, speeds) = replayed(given)
   Figures {
-    peak,
-    throttled,
+    peak: readings.max() else panic("a day isn't empty"),
+    throttled: readings.count(degrees => degrees >= 100),
     loud: speeds.count(speed => speed >= given.loud),
     off: speeds.count(speed => speed == 0),
-    reversals: count_reversals(speeds),
+    reversals: quick_swings(readings, speeds).size,
   }
 }
 
-fn count_reversals(speeds: [Int]) -> Int {
-  var low = speeds[0], high = speeds[0], turns = 0, last_turn = -1000, quick = 0
+fn turning_seconds(speeds: [Int]) -> List<Int> {
+  var low = speeds[0], high = speeds[0], turns = List<Int>()
   for second, speed in speeds {
     (low, high) = (min(low, speed), max(high, speed))
-    moved_back = if turns % 2 == 0 { speed - low } else { high - speed }
+    moved_back = if turns.size % 2 == 0 { speed - low } else { high - speed }
     if moved_back < 5 { continue }
-    if second - last_turn <= 60 { quick += 1 }
-    (low, high, turns, last_turn) = (speed, speed, turns + 1, second)
+    turns.push(second)
+    (low, high) = (speed, speed)
+  }
+
+  turns
+}
+
+data Swing { second: Int, lasted: Int, points: Int, coolest: Int, hottest: Int }
+
+fn quick_swings(readings: [Int], speeds: [Int]) -> List<Swing> {
+  var last_turn = 0, from = 0, quick = List<Swing>()
+  for i, second in turning_seconds(speeds) {
+    stretch = speeds[last_turn..second]
+    furthest = if i % 2 == 0 { stretch.min() } else { stretch.max() }
+    to = last_turn + (stretch.find_where(speed => furthest == speed) else panic("turns are apart"))
+    if i > 0 and second - last_turn <= 60 {
+      quick.push(Swing {
+        second,
+        lasted: second - last_turn,
+        points: (speeds[to] - speeds[from]).abs(),
+        coolest: min(readings[from], readings[to]),
+        hottest: max(readings[from], readings[to]),
+      })
+    }
+
+    (last_turn, from) = (second, to)
   }
 
   quick
+}
+
+pub fn troubles(given: Setup) -> List<Trouble> {
+  (readings, speeds) = replayed(given)
+  swings = quick_swings(readings, speeds)
+  var found = List<Trouble>(), low = 0
+  for degrees in 0..=101 {
+    if swings.count(it => it.coolest <= degrees <= it.hottest) >= 10 { continue }
+    if low < degrees { found.push(trouble_in(Band { low, high: degrees - 1 }, swings, given.day)) }
+    low = degrees + 1
+  }
+
+  found
+}
+
+fn trouble_in(band: Band, swings: [Swing], day: [Load]) -> Trouble {
+  inside = swings.filter(it => not (it.hottest < band.low or it.coolest > band.high))
+  var load = Load.idle, typical = List<Swing>()
+  for candidate in Load.all {
+    own = inside.filter(it => day[it.second / 3600] == candidate)
+    if own.size > typical.size { (load, typical) = (candidate, own) }
+  }
+
+  middle = typical.size / 2
+  Trouble {
+    band,
+    reversals: inside.size,
+    load,
+    swing_seconds: typical.sorted_by(it => it.lasted)[middle].lasted,
+    swing_points: typical.sorted_by(it => it.points)[middle].points,
+    example: typical[middle].second,
+  }
 }

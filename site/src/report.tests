@@ -1,8 +1,9 @@
+import ./curves { Handle, Point, Side }
 import ./heat { Machine }
 import ./plain_model { Figures }
 import ./presets { Preset }
 import ./samples { trace_of }
-import ./setup { Setup }
+import ./setup { LoudSpeed, Setup }
 import ./workload { usual_day }
 
 fn held(seconds: Size, degrees: Reading, speed: Percent) -> List<replay.Sample> {
@@ -14,6 +15,21 @@ test "the peak and the times are added up over every second" {
   report = Report(trace_of(samples), usual_day(), 60)
   expect report is Report { peak: 100, loud_seconds: 23, off_seconds: 7, throttled_seconds: 20, .. }
   expect report.troubles == []
+}
+
+test "a replay with no seconds has nothing to report" {
+  report = Report(trace_of([]), usual_day(), 60)
+  expect report.peak == 0 and report.reversals == [] and report.troubles == []
+}
+
+test "hunting at the sensor's ends, up to the day's last second, makes a band" {
+  var samples = held(86_389, 0, 0)
+  for i in 0..11 {
+    samples += if i % 2 == 0 { held(1, 100, 100) } else { held(1, 0, 0) }
+  }
+
+  troubles = Report(trace_of(samples), usual_day(), 60).troubles
+  expect troubles.map(it => (it.band, it.reversals)) == [(Band { low: 0, high: 100 }, 10)]
 }
 
 test "two spells of hunting are told apart, each with its own load" {
@@ -44,12 +60,7 @@ test "two spells of hunting are told apart, each with its own load" {
   }
 }
 
-test "a whole day agrees with the plain model" {
-  given = Setup {
-    curves: each(Preset.factory.curves(20, 8), Preset.silent_idle.curves(35, 4)),
-    machine: each(Machine {}, Machine { watts: 180, cooler: :compact, room: 8 }),
-  }
-
+fn expect_the_plain_report(given: Setup) {
   trace = replay.run(given.curves, given.machine, workload.demand(given.day))
   report = Report(trace, given.day, given.loud)
   expect plain_model.figures(given) == Figures {
@@ -59,4 +70,27 @@ test "a whole day agrees with the plain model" {
     throttled: report.throttled_seconds,
     reversals: report.reversals.size,
   }
+
+  expect report.troubles == plain_model.troubles(given)
+}
+
+test "a whole day agrees with the plain model" {
+  expect_the_plain_report(Setup {
+    curves: each(Preset.factory.curves(20, 8), Preset.silent_idle.curves(35, 4)),
+    machine: each(Machine {}, Machine { watts: 180, cooler: :compact, room: 8 }),
+  })
+}
+
+test "any curves, computer and day agree with the plain model" (
+  moves: List<(Side, u8, Point)>,
+  stall: Percent,
+  machine: Machine,
+  loads: List<Load>,
+  loud: LoudSpeed,
+) {
+  set_time_limit(120s)
+  var curves = Preset.factory.curves(stall, 8), day = usual_day()
+  for (side, index, wanted) in moves { curves.move(Handle { side, index: index % 5 }, wanted) }
+  for i, load in loads { day[i % 24] = load }
+  expect_the_plain_report(Setup { curves, machine, day, loud })
 }
