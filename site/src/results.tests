@@ -1,0 +1,68 @@
+// The proofs stop at the functions that the page calls. These check what it passes to them, with a
+// setup that differs from the first screen's in every part.
+import json
+import test_tabs { BrowserTab, css, open_blank_tab }
+import ./heat { Machine }
+import ./plain_model
+import ./presets { Preset }
+import ./samples { curves_of, row }
+import ./setup { Setup }
+import ./words { time_spent }
+import ./workload { Load }
+
+with test_tabs
+
+fn night_owl() -> Setup {
+  var curves =
+    curves_of([row((35, 0), (34, 0)), row((50, 45), (47, 50)), row((90, 100), (89, 100))])
+  curves.set_stall(30)
+  curves.set_limit(4)
+  Setup {
+    curves,
+    machine: Machine { watts: 150, cooler: :twin_tower, room: 18 },
+    day: List.filled_by(24, hour => if hour < 3 { Load.gaming } else { Load.idle }),
+    loud: 65,
+  }
+}
+
+fn open_with(given: Setup) -> BrowserTab {
+  tab = open_blank_tab()
+  tab.store(:local, "setup", json.encode(given))
+  tab.visit("/")
+  tab
+}
+
+fn plain_figures(given: Setup) -> List<Text> {
+  got = plain_model.figures(given)
+  ["{got.peak} °C", time_spent(got.loud), got.reversals.with_commas(), time_spent(got.off)]
+}
+
+test "the factory's figures are for the owner's own fan, computer and day" {
+  tab = open_with(night_owl())
+  factory = Setup { ..night_owl(), curves: Preset.factory.curves(30, 4) }
+  expect tab.texts(css(".figure")) == plain_figures(night_owl())
+  expect tab.texts(css(".verdict .hint")) == plain_figures(factory).map(it => "Factory: {it}")
+}
+
+test "the bands that are listed are the plain model's" {
+  troubles = plain_model.troubles(night_owl())
+  expect troubles.any(it => it.load == :gaming)
+  expect open_with(night_owl()).texts(css(".verdict li p")) == troubles.map(it => {
+    "{it.band.low}–{it.band.high} °C {it.reversals.with_commas()} reversals "
+      + "{it.load.label}: swings by about {it.swing_points}% every {it.swing_seconds} s"
+  })
+}
+
+test "the page widens to the first gap that the plain model finds calm" {
+  given = night_owl()
+  var gap: Size = 0
+  while plain_model.troubles(Setup { ..given, curves: given.curves.widened(gap) }).size > 0 {
+    gap += 1
+    expect gap <= 25
+  }
+
+  tab = open_with(given)
+  tab.click("Widen the gap until it's calm")
+  expect tab.is_visible("Widened the gap between the curves to {gap} °C.")
+  expect tab.is_visible("The fan doesn't hunt")
+}
