@@ -100,7 +100,10 @@ pub fn troubles(given: Setup) -> List<Trouble> {
   var found = List<Trouble>(), low = 0
   for degrees in 0..=101 {
     if swings.count(it => it.coolest <= degrees <= it.hottest) >= 10 { continue }
-    if low < degrees { found.push(trouble_in(Band { low, high: degrees - 1 }, swings, given.day)) }
+    if low < degrees {
+      found.push(trouble_in(Band { low, high: degrees - 1 }, swings, given.day))
+    }
+
     low = degrees + 1
   }
 

@@ -48,6 +48,8 @@ pub fn Report.new(trace: Trace, day: Day, loud: Percent) -> Report {
     trouble.reversals == result.reversals.count(it => it.touches(trouble.band))
   }
 
+  claim every trouble in found { trouble == describe(trouble.band, result.reversals, day) }
+
   reversals = hunting.quick_reversals(trace)
   bands = hunting.bands(hunting.count_by_degree(reversals))
   prove every band in bands { hunts_at(reversals, band.low) }
