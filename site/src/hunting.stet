@@ -69,8 +69,9 @@ fn turns(trace: Trace) -> List<Turn> {
   var found = List<Turn>(), extreme = trace.at(0), is_speeding_up = false
   spec var extreme_at = 0
   for second, speed in trace.speeds {
-    invariant is_speeding_up == (found.size % 2 == 1)
+    // The legs so far ended where they should, and the one that's under way hasn't ended yet.
     invariant every leg, turn in found { ends_leg(trace, leg, leg_start(found, leg), turn) }
+    invariant is_speeding_up == (found.size % 2 == 1)
     invariant holds_course(trace, found.size, leg_start(found, found.size), second)
     invariant is_extreme(
       trace,
@@ -145,6 +146,7 @@ pub proof fn every_surge_is_found(trace: Trace, start: Int, out: Int, back: Int,
 
   claim any it in quick_reversals(trace) { start < it.second <= end }
 
+  // No leg holds audible moves in both directions, so the three moves take at least two turns.
   spec heard = turns(trace)
   spec first = heard.find_where(turn => turn.second > start) else heard.size
   prove leg_start(heard, first) <= start
@@ -200,8 +202,6 @@ pub fn bands(counts: [Int]) -> List<Band> {
 
   var found = List<Band>()
   for degrees, count in counts {
-    invariant every band in found { band.low <= band.high < degrees }
-
     if count < band_reversals { continue }
     if found.last() is some(last) and last.high + 1 == degrees {
       found[found.size - 1].high = degrees

@@ -67,8 +67,9 @@ pub proof fn printed_falling_never_asks_for_less(curves: Curves, degrees: Degree
   claim printed_speed(entries(curves), :falling, degrees)
     >= printed_speed(entries(curves), :rising, degrees)
 
-  the_printed_table_is_the_one_replayed(curves, :rising, degrees)
+  // Both printed curves are the replayed ones, of which this is known.
   the_printed_table_is_the_one_replayed(curves, :falling, degrees)
+  the_printed_table_is_the_one_replayed(curves, :rising, degrees)
   falling_never_asks_for_less(curves, degrees)
 }
 
