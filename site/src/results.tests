@@ -54,7 +54,9 @@ test "the bands that are listed are the plain model's" {
 }
 
 test "the page widens to the first gap that the plain model finds calm" {
-  given = night_owl()
+  // These two computers need different gaps.
+  given =
+    each(night_owl(), Setup { ..night_owl(), machine: Machine { watts: 250, cooler: :compact } })
   var gap: Size = 0
   while plain_model.troubles(Setup { ..given, curves: given.curves.widened(gap) }).size > 0 {
     gap += 1
