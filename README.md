@@ -33,20 +33,45 @@ These are **proved**, for every table that any edit can make:
 - The falling curve never asks for less fan than the rising one, at any whole degree from 20 to 100,
   whether it's at a point or between two.
 - Each curve passes through its points, and never asks for less fan when it's hotter.
-- Changing the stall speed never slows an entry. Lowering the limit keeps the first and last rows.
-  Widening the gap leaves the rising curve alone.
+- The printed entries and the CSV hold the curves' own numbers, in the right columns and order.
+  Straight lines through them give the speeds that were replayed, so the rules above hold there too.
 
-These are **proved** about a replay:
+These are **proved** about the edits:
 
-- The fan is always either stopped, or at its stall speed or more.
-- The peak is the replay's highest reading, and the time spent loud counts exactly its seconds at
-  the loud speed or more.
-- Given the count of quick reversals at each degree, the bands cover exactly the degrees that have
-  ten or more. Finding and counting those reversals is only tested.
+- A moved point gets as near to where it's put as the rules allow. The others move only as far as
+  they must.
+- A new stall speed lifts the entries between off and itself to that speed, and changes no other.
+- A lower limit only removes rows, no more than it must, and never the first or the last. That it
+  picks those which bend the curves least is only tested.
+- Adding or removing a row leaves the others alone. A new row goes halfway, outside the stall zone,
+  and is refused only if the table is full or there's no whole degree for it.
+- Widening changes only the falling points' degrees. A narrower gap grows to the width that's asked
+  for, or until its point runs out of room, and a wider one stays. It never asks for less fan.
 
-The rest is **only tested**: the workloads and the heat model, the search for a gap, the CSV text,
-refusing a damaged save, and all that the page draws and does. A second, plain model checks the
-figures for whole days. Tests check which speed the sound is given, but not how it sounds.
+These are **proved** about a replay, which can't panic, and nor can its report:
+
+- In each second, the speed is pushed up to the rising curve or down to the falling one at that
+  second's reading, or else held. The fan is stopped just when that's below its stall speed.
+- Each reading is the heat model's, after the work and the fan speeds so far. The model's own
+  arithmetic is only tested.
+- The peak is the highest reading. The times spent loud, stopped and at 100 °C count exactly those
+  seconds.
+- The quick reversals are exactly those that "The model" describes. If the speed goes one way, back,
+  and the first way again within a minute, by 5 points or more each time, one is always found.
+- The bands cover exactly the degrees that ten or more quick reversals swept over. Each gives the
+  number that touched it, a load that had the most of them, and the moment of one. Its typical swing
+  ("about 11% every 7 s") is only tested.
+- The gap that the search finds leaves no band in the report, and every narrower one leaves some.
+  If it finds none, no gap up to 25 °C works. That's for one width along the whole curve: moving
+  points by hand may still calm the fan.
+
+The proofs stop at those functions. The rest is **only tested**: what the page passes to them, all
+that it draws and does, the workloads, and the values of the thresholds (5 points, 60 seconds, ten
+reversals and 25 °C). A second, plain model checks the figures and the bands for whole days, on
+generated curves, computers and hours. Tests check which speed the sound is given, but not how it
+sounds.
+
+A saved setup and a preset are **checked at run time** against the table's rules, as they're loaded.
 
 ## The model
 
@@ -60,7 +85,9 @@ down, and the page warns of it. The same day always has the same bursts of work.
 
 The fan *reverses* when its speed turns back by 5 percentage points or more, and that's *quick* if
 it's within 60 seconds of the last turn. So a fan that starts and stops every few minutes isn't
-said to hunt, though the day's chart shows it.
+said to hunt, though the day's chart shows it. The day's first rise counts as its first turn. A
+reversal *sweeps* the degrees between two readings: those at which the fan first reached the two
+ends of its swing.
 
 ## Other things you'd notice
 
