@@ -96,3 +96,11 @@ test "on a phone, a finger between two twins gets the one on the selected curve"
   tab.finger_up()
   expect table_rows(tab)[2] == moved
 }
+
+test "a temperature that's typed is kept when another point is pressed" {
+  tab = open_tab("/")
+  tab.type("Point's temperature", "45")
+  tab.click("Rising point 5")
+  expect table_rows(tab)[2] == "3 54 54 45 54"
+  expect tab.value("Point's temperature") == "85"
+}
