@@ -1,4 +1,4 @@
-import test_tabs { css, open_blank_tab, open_tab }
+import test_tabs { BrowserTab, css, open_blank_tab, open_tab }
 import ./plain_model
 import ./setup { Setup }
 import ./steps { aim, factory_rows, slide, table_rows, touch }
@@ -103,4 +103,47 @@ test "a temperature that's typed is kept when another point is pressed" {
   tab.click("Rising point 5")
   expect table_rows(tab)[2] == "3 54 54 45 54"
   expect tab.value("Point's temperature") == "85"
+}
+
+fn pull_last_falling_point(tab: BrowserTab, by_finger: Bool) {
+  if by_finger {
+    touch(tab, 83.0, 100.0)
+    slide(tab, 75.0, 100.0)
+    tab.finger_up()
+  } else {
+    aim(tab, 83.0, 100.0)
+    tab.pointer_down()
+    aim(tab, 75.0, 100.0)
+    tab.pointer_up()
+  }
+}
+
+test "an entry in any field and then a drag are two edits, with or without Enter between them" {
+  set_time_limit(120s)
+  by_finger = each(false, true)
+  tab = open_tab("/")
+  entries = [
+    ("Stall speed", "35"),
+    ("Point limit", "6"),
+    ("Point's temperature", "45"),
+    ("Point's speed", "56"),
+    ("Chip's full power (W)", "65"),
+    ("Room (°C)", "28"),
+    ("Fan is loud from (%)", "45"),
+  ]
+  expect tab.count(css("input[type=number]")) == entries.size
+  for (field, entry) in entries {
+    var saves = List<Text?>()
+    for presses_enter in [true, false] {
+      tab.focus("Falling point 3")
+      tab.type(field, entry)
+      if presses_enter { tab.press("enter") }
+      pull_last_falling_point(tab, by_finger)
+      expect table_rows(tab)[4] == "5 85 100 75 100"
+      saves.push(tab.stored(:local, "setup"))
+      for _ in 0..2 { tab.press_in("Factory", "ctrl+z") }
+    }
+
+    expect saves[0] is not none and saves[0] == saves[1]
+  }
 }
