@@ -1,4 +1,5 @@
 // The points on the curve chart, which move by the pointer or by the arrow keys.
+import browser
 import page
 import ./curves { Handle, Point, Side, coolest, hottest }
 import ./editor
@@ -7,9 +8,8 @@ import ./editor
 data Place { degrees: F64, percent: F64 }
 
 // The pointer that has hold of a point, and how far the point's middle is from that pointer.
-data Grip { pointer: Int, offset: Place }
-
-var grip: Grip? = none
+var pointer: Int? = none
+var offset = Place { degrees: 0.0, percent: 0.0 }
 
 fn place_of(event: PointerEvent) -> Place {
   plot = page.rect("#curve-plot") else panic("a handle is always in the plot")
@@ -20,28 +20,43 @@ fn place_of(event: PointerEvent) -> Place {
 }
 
 fn take_hold(handle: Handle, event: PointerEvent) {
-  // Leaving the point limit's field, by this very press, may have removed the row.
   if event.button != 0 or editor.is_dragging() or handle.index >= editor.curves.rows.size { return }
+  @pointer = event.id
+  row_count = editor.curves.rows.size
+
+  // A field gives up what's typed in it only as it loses the focus, so that has to come first.
+  if document.query_selector("input:focus") is some(field) {
+    field.blur()
+    await next_draw()
+  }
+
+  // If that was a lower point limit, this row may now be another, or gone.
+  if not is_holding(event) or editor.curves.rows.size != row_count { return }
   (point, at) = (editor.curves.point(handle), place_of(event))
-  offset = Place {
+  @offset = Place {
     degrees: F64(point.degrees) - at.degrees,
     percent: F64(point.percent) - at.percent,
   }
 
-  @grip = Grip { pointer: event.id, offset }
   editor.begin_drag(handle)
 }
 
-fn is_holding(event: PointerEvent) -> Bool { @grip?.pointer == event.id }
+fn is_holding(event: PointerEvent) -> Bool { @pointer == event.id }
 
 fn pull(event: PointerEvent) {
-  offset = @grip?.offset else return
   if not is_holding(event) { return }
   at = place_of(event)
   editor.drag_to(Point {
-    degrees: (at.degrees + offset.degrees).round().to_int_clamped(coolest, hottest),
-    percent: (at.percent + offset.percent).round().to_int_clamped(0, 100),
+    degrees: (at.degrees + @offset.degrees).round().to_int_clamped(coolest, hottest),
+    percent: (at.percent + @offset.percent).round().to_int_clamped(0, 100),
   })
+}
+
+// Returns false if it was some other pointer that had hold.
+fn let_go(event: PointerEvent) -> Bool {
+  if not is_holding(event) { return false }
+  @pointer = none
+  true
 }
 
 table direction(key: Str) -> (Int, Int)? {
@@ -87,9 +102,9 @@ view Knob(handle: Handle, point: Point) {
     style.bottom="{point.percent}%"
     on.focus={editor.select(handle)}
     on.keydown={nudge(handle, event)}
-    on.pointerdown={take_hold(handle, event)}
+    on.pointerdown={await take_hold(handle, event)}
     on.pointermove={pull(event)}
-    on.pointerup={if is_holding(event) { editor.finish_drag() }}
-    on.pointercancel={if is_holding(event) { editor.cancel_drag() }}
+    on.pointerup={if let_go(event) { editor.finish_drag() }}
+    on.pointercancel={if let_go(event) { editor.cancel_drag() }}
   ></button>
 }

@@ -147,3 +147,14 @@ test "an entry in any field and then a drag are two edits, with or without Enter
     expect saves[0] is not none and saves[0] == saves[1]
   }
 }
+
+test "a press that enters a lower limit drags no point, since the rows have changed under it" {
+  tab = open_tab("/")
+  tab.type("Point limit", "3")
+  (degrees, percent) = each((40.0, 28.0), (85.0, 100.0))
+  aim(tab, degrees, percent)
+  tab.pointer_down()
+  aim(tab, 60.0, 40.0)
+  tab.pointer_up()
+  expect table_rows(tab) == ["1 30 25 28 25", "2 70 58 68 58", "3 85 100 83 100"]
+}
