@@ -2,7 +2,7 @@ import test_tabs { css, open_tab }
 import ./plain_model
 import ./samples { curves_of, row }
 import ./setup { Setup }
-import ./steps { enter, factory_rows, table_rows }
+import ./steps { enter, factory_rows, tab_to, table_rows }
 import ./words { time_spent }
 
 with test_tabs
@@ -83,4 +83,14 @@ test "a fan that never turns is calm, but the page warns of the heat" {
   no_fan = Setup { curves: curves_of([row((20, 0), (20, 0)), row((99, 0), (99, 0))]) }
   throttled = time_spent(plain_model.figures(no_fan).throttled)
   expect tab.has_text(css(".verdict .alert"), "down for {throttled}.")
+}
+
+test "the keyboard alone can remove a point in the middle" {
+  tab = open_tab("/")
+  for target in ["Rising point 2", "Remove the point"] {
+    tab_to(tab, target)
+    tab.press("enter")
+  }
+
+  expect table_rows(tab) == ["1 30 25 28 25", "2 54 54 52 54", "3 70 58 68 58", "4 85 100 83 100"]
 }

@@ -31,3 +31,13 @@ pub fn enter(tab: BrowserTab, field: Str, entry: Str) {
   tab.type(field, entry)
   tab.press("enter")
 }
+
+// Unlike `focus`, this passes through every control on the way, as a keyboard has to.
+pub fn tab_to(tab: BrowserTab, target: Str) {
+  for _ in 0..80 {
+    if tab.is_focused(target) { return }
+    tab.press("tab")
+  }
+
+  panic("the Tab key never reached the target")
+}
