@@ -94,3 +94,15 @@ test "the keyboard alone can remove a point in the middle" {
 
   expect table_rows(tab) == ["1 30 25 28 25", "2 54 54 52 54", "3 70 58 68 58", "4 85 100 83 100"]
 }
+
+test "any point that the keys pick or move is still selected once Tab has reached its controls" {
+  (side, key) = (each("Rising", "Falling"), each("enter", "space", "up"))
+  tab = open_tab("/")
+  for number in 1..=5 {
+    tab.press_in("{side} point {number}", key)
+    for control in ["Point's temperature", "Point's speed", "Add a point", "Remove the point"] {
+      tab_to(tab, control)
+      expect tab.is_visible("Point {number}") and tab.attribute(side, "aria-pressed") == "true"
+    }
+  }
+}
