@@ -94,6 +94,7 @@ ends of its swing.
 - A table has 2 to 20 rows, between 20 and 100 °C. A speed between points is rounded down.
 - A falling point is never hotter or slower than the rising point in its row. A point that's moved
   pushes others out of its way, and they spring back until it's let go. Escape cancels a drag.
+- A point is selected when it's pressed or moved, or by Enter. Tab passes over it.
 - A point put in the stall zone goes to off or to the stall speed, whichever is nearer, and a single
   step goes right across. A higher stall speed lifts slow entries, and leaves those that are off.
 - The line from an entry that's off to the next one crosses the stall zone. The fan is stopped there.

@@ -17,7 +17,7 @@ test "a higher stall speed lifts the slow points, and says so" {
 
 test "a lower limit trims the table, and then no point can be added" {
   tab = open_tab("/")
-  tab.focus("Rising point 5")
+  tab.press_in("Rising point 5", "enter")
   enter(tab, "Point limit", "3")
   expect table_rows(tab) == ["1 30 25 28 25", "2 70 58 68 58", "3 85 100 83 100"]
   expect tab.is_visible("Removed 2 points to fit the limit.") and tab.is_visible("Point 3")
@@ -38,7 +38,7 @@ test "an entry that isn't a whole number in range changes nothing" {
 
 test "the fields move the selected point, and show where it really went" {
   tab = open_tab("/")
-  tab.focus("Falling point 2")
+  tab.press_in("Falling point 2", "enter")
   tab.click("Rising")
   enter(tab, "Point's temperature", "45")
   enter(tab, "Point's speed", "12")
@@ -76,7 +76,7 @@ test "a preset is fitted to the stall speed and the limit" {
 test "a fan that never turns is calm, but the page warns of the heat" {
   tab = open_tab("/")
   expect tab.count(css(".verdict .alert")) == 0
-  tab.focus("Falling point 5")
+  tab.press_in("Falling point 5", "enter")
   enter(tab, "Point's speed", "0")
   expect tab.texts(css(".figure")) == ["100 °C", "None", "0", "24 h 0 min"]
   expect tab.is_visible("The fan doesn't hunt") and tab.has_text(css(".verdict .alert"), "Too hot")

@@ -70,6 +70,7 @@ table direction(key: Str) -> (Int, Int)? {
 fn nudge(handle: Handle, event: KeyEvent) {
   (right, up) = direction(event.key) else return
   event.prevent_default()
+  editor.select(handle)
   stride = if event.shift { 5 } else { 1 }
   point = editor.curves.point(handle)
   degrees = (point.degrees + right * stride).clamp(coolest, hottest)
@@ -90,17 +91,18 @@ pub view Handles() {
   }
 }
 
+// The focus alone doesn't select a point, since Tab passes the others on its way to the fields.
 view Knob(handle: Handle, point: Point) {
   <button
     class="plain knob {handle.side.name}"
     class.selected={editor.selected == handle}
     class.in-front={editor.selected.side == handle.side}
     aria-label="{handle.side.label} point {handle.index + 1}"
-    aria-description="{point.degrees} °C, {point.percent}%. Move it with the arrow keys."
+    aria-description="{point.degrees} °C, {point.percent}%. Enter selects it, and arrows move it."
     data-place="{point.degrees}° {point.percent}%"
     style.left="{across(F64(point.degrees))}%"
     style.bottom="{point.percent}%"
-    on.focus={editor.select(handle)}
+    on.click={editor.select(handle)}
     on.keydown={nudge(handle, event)}
     on.pointerdown={await take_hold(handle, event)}
     on.pointermove={pull(event)}

@@ -135,7 +135,7 @@ test "an entry in any field and then a drag are two edits, with or without Enter
   for (field, entry) in entries {
     var saves = List<Text?>()
     for presses_enter in [true, false] {
-      tab.focus("Falling point 3")
+      tab.press_in("Falling point 3", "enter")
       tab.type(field, entry)
       if presses_enter { tab.press("enter") }
       pull_last_falling_point(tab, by_finger)
