@@ -72,3 +72,12 @@ test "the page still works when nothing can be saved" {
   enter(tab, "Point limit", "2")
   expect table_rows(tab).size == 2
 }
+
+test "a tab that slept through another's save doesn't erase its curves" {
+  tab = open_tab("/")
+  newer = Setup { curves: Preset.plateaus.curves(20, 2) }
+  tab.store(:local, "setup", json.encode(newer), is_heard: false)
+  enter(tab, "Room (°C)", "25")
+  tab.reload()
+  expect table_rows(tab) == ["1 30 30 24 30", "2 95 100 84 100"]
+}
