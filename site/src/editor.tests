@@ -1,5 +1,5 @@
 import json
-import test_tabs { open_blank_tab, open_tab }
+import test_tabs { css, open_blank_tab, open_tab }
 import ./steps { aim, enter, factory_rows, table_rows }
 
 with test_tabs
@@ -80,4 +80,31 @@ test "a tab that slept through another's save doesn't erase its curves" {
   enter(tab, "Room (°C)", "25")
   tab.reload()
   expect table_rows(tab) == ["1 30 30 24 30", "2 95 100 84 100"]
+}
+
+test "no edit replaces a save that its tab hasn't shown" {
+  tab = open_tab("/")
+  for button in ["02:00, Idle", "03:00, Idle", "Undo"] { tab.click(button) }
+  newer = json.encode(Setup { curves: Preset.plateaus.curves(20, 2) })
+  tab.store(:local, "setup", newer, is_heard: false)
+  (control, entry) = each(
+    ("Undo", ""),
+    ("Redo", ""),
+    ("Silent idle", ""),
+    ("Add a point", ""),
+    ("Remove the point", ""),
+    ("Widen the gap until it's calm", ""),
+    ("04:00, Idle", ""),
+    ("Stall speed", "35"),
+    ("Point limit", "3"),
+    ("Point's temperature", "45"),
+    ("Point's speed", "12"),
+    ("Room (°C)", "25"),
+  )
+  if entry.is_empty() { tab.click(control) } else { enter(tab, control, entry) }
+  expect tab.stored(:local, "setup") == newer
+  expect table_rows(tab) == ["1 30 30 24 30", "2 95 100 84 100"]
+  expect tab.is_disabled("Undo") and tab.is_disabled("Redo")
+  expect tab.is_visible("Another tab had changed the setup. Here it is, so try that again.")
+  expect tab.count(css("[data-kind]")) == 1
 }
