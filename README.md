@@ -100,7 +100,8 @@ ends of its swing.
 - The line from an entry that's off to the next one crosses the stall zone. The fan is stopped there.
 - A lower limit removes the rows that bend the curves least. Undo brings them back.
 - The setup is saved in the browser and shared by its tabs. A reload, or a change in another tab,
-  clears Undo. A save that breaks a rule gives way to the factory's setup.
+  clears Undo. A tab that missed a change shows it in place of its own next edit, and says so.
+- A save that breaks a rule gives way to the factory's setup.
 
 ## The code
 

@@ -32,26 +32,43 @@ fn with_drag(take settled: Curves, held: Drag?) -> Curves {
   settled
 }
 
-// Every edit comes through here.
-pub fn change(make_change: fn(edit Setup)) {
+// Every edit comes through here. Returns false if another tab's save got in its way.
+pub fn change(make_change: fn(edit Setup)) -> ignorable Bool {
   cancel_drag()
   var next = copy @current
   make_change(edit next)
-  if next == @current { return }
+  if next == @current { return true }
   @history.record(@current)
-  @saved.set(next)
+  save(next)
+}
+
+// A tab that was frozen may not have heard of another's save, and mustn't write over it.
+fn save(next: Setup) -> ignorable Bool {
+  shown = copy @current
+  is_saved = @saved.change(newest => {
+    if newest != shown { return false }
+    newest = copy next
+    true
+  })
+
+  if not is_saved {
+    forget_edits()
+    toasts.show("Another tab had changed the setup. Here it is, so try that again.", kind: :warning)
+  }
+
+  is_saved
 }
 
 pub fn step_back() {
   cancel_drag()
   var next = copy @current
-  if @history.undo(edit next) { @saved.set(next) }
+  if @history.undo(edit next) { save(next) }
 }
 
 pub fn step_forward() {
   cancel_drag()
   var next = copy @current
-  if @history.redo(edit next) { @saved.set(next) }
+  if @history.redo(edit next) { save(next) }
 }
 
 // Another tab has saved. An Undo here would erase its work, and a held point may be gone.
@@ -62,7 +79,9 @@ fn forget_edits() {
 
 pub fn select(handle: Handle) { @picked = handle }
 
-pub fn move(handle: Handle, wanted: Point) { change(it => it.curves.move(handle, wanted)) }
+pub fn move(handle: Handle, wanted: Point) -> ignorable Bool {
+  change(it => it.curves.move(handle, wanted))
+}
 
 // A number field's arrows step by one, and would never leave the stall zone's edge if each step
 // snapped back to it.
@@ -75,7 +94,7 @@ pub fn set_speed(handle: Handle, typed: Percent) {
     @curves.nearest_speed(typed)
   }
 
-  move(handle, Point { ..point, percent })
+  if not move(handle, Point { ..point, percent }) { return }
   if percent != typed {
     toasts.show("The fan won't turn at {typed}%, so the point is at {percent}%.")
   }
@@ -100,13 +119,13 @@ pub fn cancel_drag() { @drag = none }
 
 pub fn set_stall(stall: Percent) {
   before = copy @current.curves.rows
-  change(it => it.curves.set_stall(stall))
+  if not change(it => it.curves.set_stall(stall)) { return }
   if @current.curves.rows != before { toasts.show("Raised the slower points to {stall}%.") }
 }
 
 pub fn set_limit(limit: PointLimit) {
   extra: Int = Int(@current.curves.rows.size) - limit
-  change(it => it.curves.set_limit(limit))
+  if not change(it => it.curves.set_limit(limit)) { return }
   if extra > 0 {
     toasts.show("Removed {extra.with_noun("point", "points")} to fit the limit.")
   }
@@ -121,8 +140,7 @@ pub fn add_point() {
     return
   }
 
-  change(it => it.curves = copy longer)
-  select(handle)
+  if change(it => it.curves = copy longer) { select(handle) }
 }
 
 table explain(refusal: Refusal) -> Str {

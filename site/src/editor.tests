@@ -68,9 +68,16 @@ test "a saved setup that breaks a rule gives way to the factory's" {
 
 test "the page still works when nothing can be saved" {
   tab = open_tab("/")
+  if each(false, true) { enter(tab, "Room (°C)", "25") }
   tab.set_storage_full(true)
   enter(tab, "Point limit", "2")
   expect table_rows(tab).size == 2
+  enter(tab, "Stall speed", "30")
+  expect table_rows(tab) == ["1 30 30 28 30", "2 85 100 83 100"]
+  tab.set_storage_full(false)
+  tab.click("Undo")
+  tab.reload()
+  expect table_rows(tab) == ["1 30 25 28 25", "2 85 100 83 100"]
 }
 
 test "a tab that slept through another's save doesn't erase its curves" {

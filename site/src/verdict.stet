@@ -33,7 +33,7 @@ fn calm() {
     return
   }
 
-  editor.change(it => it.curves.widen(gap))
+  if not editor.change(it => it.curves.widen(gap)) { return }
   toasts.show("Widened the gap between the curves to {gap} °C.", kind: :success)
 }
 
