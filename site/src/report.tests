@@ -94,3 +94,9 @@ test "any curves, computer and day agree with the plain model" (
   for i, load in loads { day[i % 24] = load }
   expect_the_plain_report(Setup { curves, machine, day, loud })
 }
+
+test "a brief surge every hundred seconds is said to come that often" {
+  var samples = List<replay.Sample>()
+  for _ in 0..12 { samples += held(98, 32, 25) + held(2, 36, 50) }
+  expect Report(trace_of(samples), usual_day(), 60).troubles.map(it => it.swing_seconds) == [100]
+}
