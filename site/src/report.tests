@@ -72,6 +72,20 @@ fn expect_the_plain_report(given: Setup) {
   }
 
   expect report.troubles == plain_model.troubles(given)
+  for trouble in report.troubles { expect_a_true_pace(trouble, report.reversals, given.day) }
+}
+
+// Someone who times the swings finds that most don't take longer than he was told, nor less time.
+fn expect_a_true_pace(trouble: Trouble, reversals: [Reversal], day: Day) {
+  timed = reversals.filter(it => it.touches(trouble.band) and day[it.second / 3600] == trouble.load)
+  var late = 0, early = 0
+  for i in 1..timed.size {
+    due = timed[i - 1].second + trouble.swing_seconds
+    if timed[i].second > due { late += 1 }
+    if timed[i].second < due { early += 1 }
+  }
+
+  expect late * 2 < timed.size and early * 2 < timed.size
 }
 
 test "a whole day agrees with the plain model" {
