@@ -70,7 +70,7 @@ fn turning_seconds(speeds: [Int]) -> List<Int> {
   turns
 }
 
-data Swing { second: Int, lasted: Int, points: Int, coolest: Int, hottest: Int }
+data Swing { second: Int, points: Int, coolest: Int, hottest: Int }
 
 fn quick_swings(readings: [Int], speeds: [Int]) -> List<Swing> {
   var last_turn = 0, from = 0, quick = List<Swing>()
@@ -81,7 +81,6 @@ fn quick_swings(readings: [Int], speeds: [Int]) -> List<Swing> {
     if i > 0 and second - last_turn <= 60 {
       quick.push(Swing {
         second,
-        lasted: second - last_turn,
         points: (speeds[to] - speeds[from]).abs(),
         coolest: min(readings[from], readings[to]),
         hottest: max(readings[from], readings[to]),
@@ -118,12 +117,14 @@ fn trouble_in(band: Band, swings: [Swing], day: [Load]) -> Trouble {
     if own.size > typical.size { (load, typical) = (candidate, own) }
   }
 
+  var waits = List<Int>()
+  for i in 1..typical.size { waits.push(typical[i].second - typical[i - 1].second) }
   middle = typical.size / 2
   Trouble {
     band,
     reversals: inside.size,
     load,
-    swing_seconds: typical.sorted_by(it => it.lasted)[middle].lasted,
+    swing_seconds: waits.sorted()[waits.size / 2],
     swing_points: typical.sorted_by(it => it.points)[middle].points,
     example: typical[middle].second,
   }

@@ -1,7 +1,7 @@
 // The figures that the page gives for a replayed day.
 import ./curves { Percent, hottest }
 import ./heat { Reading }
-import ./hunting { Band, Reversal, hunts_at }
+import ./hunting { Band, Reversal, band_reversals, hunts_at }
 import ./replay { Trace }
 import ./workload { Day, Load, day_seconds, hour_seconds }
 
@@ -10,6 +10,7 @@ pub data Trouble {
   band: Band,
   reversals: Int,
   load: Load,
+  // The time from one quick reversal to the next, with any rest between them.
   swing_seconds: Int,
   swing_points: Int,
   // A second at which the fan can be caught doing it.
@@ -53,9 +54,7 @@ pub fn Report.new(trace: Trace, day: Day, loud: Percent) -> Report {
   reversals = hunting.quick_reversals(trace)
   bands = hunting.bands(hunting.count_by_degree(reversals))
   prove every band in bands { hunts_at(reversals, band.low) }
-  prove every band in bands {
-    any it in reversals { it.touches(band) }
-  }
+  prove every band in bands { reversals.count(it => it.touches(band)) >= band_reversals }
 
   Report {
     peak: trace.degrees.max() else 0,
@@ -69,7 +68,7 @@ pub fn Report.new(trace: Trace, day: Day, loud: Percent) -> Report {
 
 fn describe(band: Band, reversals: [Reversal], day: Day) -> Trouble {
   require every it in reversals { 0 <= it.second < day_seconds }
-  require any it in reversals { it.touches(band) }
+  require reversals.count(it => it.touches(band)) >= band_reversals
   claim never panics
   claim result.band == band and result.reversals == reversals.count(it => it.touches(band))
   claim any it in reversals { it.touches(band) and it.second == result.example }
@@ -83,10 +82,13 @@ fn describe(band: Band, reversals: [Reversal], day: Day) -> Trouble {
   prove every i, other in Load.all { by_load[i].1.size == loads.count_of(other) }
   prove typical.size == loads.count_of(load)
   prove every it in typical { inside.has(it) }
-  prove inside.size > 0
-  prove by_load[Int(loads[0])].1.size > 0
-  prove typical.size > 0
+
+  // Three loads share at least ten reversals, so the busiest has a wait between two of its own.
+  proof three_loads_share_them_all(loads)
+  prove typical.size > 1
   seconds = typical.map(it => it.second)
+  waits = List.filled_by(seconds.size - 1, i => seconds[i + 1] - seconds[i])
+  prove waits.size > 0
   example = median(seconds)
   prove seconds.find(example) is some(i)
     and typical[i].second == example
@@ -95,10 +97,16 @@ fn describe(band: Band, reversals: [Reversal], day: Day) -> Trouble {
     band,
     reversals: inside.size,
     load,
-    swing_seconds: median(typical.map(it => it.lasted)),
+    swing_seconds: median(waits),
     swing_points: median(typical.map(it => (Int(it.to.speed) - it.from.speed).abs())),
     example,
   }
+}
+
+proof fn three_loads_share_them_all(loads: [Load]) {
+  claim loads.size == loads.count_of(:idle) + loads.count_of(:office) + loads.count_of(:gaming)
+
+  if loads.size > 0 { three_loads_share_them_all(loads[..loads.size - 1]) }
 }
 
 fn during(load: Load, reversals: [Reversal], day: Day) -> List<Reversal> {
