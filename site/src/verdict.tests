@@ -5,7 +5,7 @@ import ./presets
 import ./samples { curves_of, row }
 import ./heat { Machine }
 import ./setup { Setup }
-import ./steps { table_rows }
+import ./steps { enter, table_rows }
 
 with test_tabs
 
@@ -39,5 +39,17 @@ test "other curves are compared with the factory's" {
     "Time spent loud 29 min Factory: 2 h 57 min",
     "Quick reversals 1 Factory: 3,275",
     "Time stopped 13 h 51 min Factory: None",
+  ]
+}
+
+test "a fan that starts and stops every few minutes isn't said to have stopped reversing" {
+  tab = open_tab("/")
+  enter(tab, "Stall speed", "40")
+  enter(tab, "Point limit", "2")
+  tab.click("Silent idle")
+  tab.click("Widen the gap until it's calm")
+  expect tab.texts(css(".verdict .muted")) == [
+    "There's no temperature at which its speed keeps reversing within 60 seconds. "
+      + "Counting slower swings too, it reverses 199 times on this day.",
   ]
 }
