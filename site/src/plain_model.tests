@@ -70,6 +70,11 @@ fn turning_seconds(speeds: [Int]) -> List<Int> {
   turns
 }
 
+// The day's first rise doesn't reverse anything.
+pub fn reversals_at_any_pace(given: Setup) -> Int {
+  max(turning_seconds(replayed(given).1).size, 1) - 1
+}
+
 data Swing { second: Int, points: Int, coolest: Int, hottest: Int }
 
 fn quick_swings(readings: [Int], speeds: [Int]) -> List<Swing> {

@@ -68,3 +68,18 @@ test "the page widens to the first gap that the plain model finds calm" {
   expect tab.is_visible("Widened the gap between the curves to {gap} °C.")
   expect tab.is_visible("The fan doesn't hunt")
 }
+
+test "a fan is never called calm without saying how often it still reverses" {
+  curves = each(
+    curves_of([row((20, 0), (20, 0)), row((99, 0), (99, 0))]),
+    curves_of([row((62, 0), (42, 0)), row((63, 100), (43, 100))]),
+    curves_of([row((37, 0), (29, 0)), row((38, 100), (30, 100))]),
+    Preset.factory.curves(20, 8).widened(12),
+    Preset.plateaus.curves(20, 8),
+    Preset.silent_idle.curves(20, 3),
+  )
+  count = plain_model.reversals_at_any_pace(Setup { curves })
+  tab = open_with(Setup { curves })
+  expect tab.is_visible("The fan doesn't hunt")
+  expect tab.has_text(css(".verdict"), "it reverses {count} times on this day.")
+}
