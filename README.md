@@ -85,7 +85,7 @@ down, and the page warns of it. The same day always has the same bursts of work.
 
 The fan *reverses* when its speed turns back by 5 percentage points or more, and that's *quick* if
 it's within 60 seconds of the last turn. So a fan that starts and stops every few minutes isn't
-said to hunt, though the day's chart shows it. The day's first rise counts as its first turn. A
+said to hunt, though a calm report counts those reversals. The day's first rise counts as its first turn. A
 reversal *sweeps* the degrees between two readings: those at which the fan first reached the two
 ends of its swing. A band's "about 11% every 7 s" is the median size of its busiest load's quick
 reversals, and the median time from one to the next.

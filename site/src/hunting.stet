@@ -134,6 +134,13 @@ pub fn quick_reversals(trace: Trace) -> List<Reversal> {
   found
 }
 
+// Every turn but the first is a reversal, however long it was in coming.
+pub fn count_at_any_pace(trace: Trace) -> Int {
+  claim result >= quick_reversals(trace).size
+
+  max(turns(trace).size, 1) - 1
+}
+
 // No surge is missed. If the fan is heard to go one way, back, and the first way again, all within
 // a minute, then a quick reversal is found in that time, whatever else the fan was doing.
 pub proof fn every_surge_is_found(trace: Trace, start: Int, out: Int, back: Int, end: Int) {

@@ -3,6 +3,7 @@ import icons { Icon }
 import widgets/toasts
 import ./calming
 import ./editor
+import ./hunting
 import ./player
 import ./report { Report, Trouble }
 import ./results
@@ -75,7 +76,11 @@ pub view Verdict() {
         <Icon name={icons.wand_sparkles}/>"Widen the gap until it's calm"
       </button>
     } else {
-      <p class="muted">"There's no temperature at which its speed keeps reversing on this day."</p>
+      <p class="muted">
+        "There's no temperature at which its speed keeps reversing within "
+        "{hunting.quick_seconds} seconds. Counting slower swings too, it reverses "
+        "{hunting.count_at_any_pace(results.trace).with_noun("time", "times")} on this day."
+      </p>
       <button class="primary" on.click={Window.scroll_into_view("controller-table")}>
         <Icon name={icons.arrow_down}/>"Go to the controller table"
       </button>
