@@ -59,11 +59,12 @@ test "a drag ends if another tab removes its point" {
   expect table_rows(tab) == ["1 30 25 28 25", "2 85 100 83 100"]
 }
 
-test "a saved setup that breaks a rule gives way to the factory's" {
+test "a saved setup that breaks a rule gives way to the factory's, and the page says so" {
   tab = open_blank_tab()
   tab.store(:local, "setup", json.encode(Setup {}).replace(`"percent":25`, `"percent":5`))
   tab.visit("/")
   expect table_rows(tab) == factory_rows
+  expect tab.has_text(css("main"), "Your saved setup couldn't be read")
 }
 
 test "the page still works when nothing can be saved" {
