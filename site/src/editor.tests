@@ -116,3 +116,23 @@ test "no edit replaces a save that its tab hasn't shown" {
   expect tab.is_visible("Another tab had changed the setup. Here it is, so try that again.")
   expect tab.count(css("[data-kind]")) == 1
 }
+
+test "a save is either shown or said to be unreadable, until an edit replaces it" {
+  own = json.encode(Setup { curves: Preset.plateaus.curves(35, 2) })
+  text = each(
+    copy own,
+    own.first_bytes(40),
+    own.replace(`"stall":35`, `"stall":36`),
+    own.replace(`"tower"`, `"water"`),
+    own.replace(`"gaming",`, ""),
+    own.replace(`"loud":60`, `"loud":0`),
+  )
+  tab = open_tab("/")
+  tab.store(:local, "setup", text)
+  if each(false, true) { tab.reload() }
+  expect (tab.value("Stall speed") == "35") == (text == own)
+  expect tab.has_text(css("main"), "couldn't be read") == (text != own)
+  tab.click("Silent idle")
+  expect not tab.has_text(css("main"), "couldn't be read")
+  if text != own { expect tab.stored(:local, "setup.unread") == text }
+}
