@@ -102,7 +102,8 @@ reversals, and the median time from one to the next.
 - A lower limit removes the rows that bend the curves least. Undo brings them back.
 - The setup is saved in the browser and shared by its tabs. A reload, or a change in another tab,
   clears Undo. A tab that missed a change shows it in place of its own next edit, and says so.
-- A save that breaks a rule gives way to the factory's setup.
+- A save that's damaged or breaks a rule gives way to the factory's setup, with a warning. The next
+  edit moves its text to the browser's key `setup.unread`.
 
 ## The code
 

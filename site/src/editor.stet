@@ -17,6 +17,7 @@ var history = undo.History<Setup>.new()
 live saved = storage.slot("setup", Setup {}, on.outside_change: forget_edits())
 
 pub live current = @saved.value
+pub live is_save_unreadable = @saved.is_unreadable
 pub live can_undo = @history.can_undo()
 pub live can_redo = @history.can_redo()
 pub live curves = with_drag(@current.curves, @drag)

@@ -50,6 +50,12 @@ pub view Verdict() {
   live band_count = @summary.troubles.size
 
   <section class="panel verdict" aria-label="Report">
+    if editor.is_save_unreadable {
+      <p class="alert warning" role="alert">
+        "Your saved setup couldn't be read, so this is the factory's. "
+        "Check the stall speed and the point limit."
+      </p>
+    }
     <h2 class.hunts={@band_count > 0} aria-live="polite">
       if @band_count > 0 {
         <Icon name={icons.activity}/>
