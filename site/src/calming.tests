@@ -9,9 +9,9 @@ test "the factory curve hunts on the usual day, and the other presets don't" {
 
 test "widening leaves a wider gap alone, and stops at the edge of the chart" {
   var curves = three_rows()
-  curves.widen(7)
+  curves = curves.widened(7)
   expect curves.rows.map(it => it.falling.degrees) == [30, 43, 70]
-  curves.widen(40)
+  curves = curves.widened(40)
   expect curves.rows.map(it => it.falling.degrees) == [20, 21, 40]
 }
 

@@ -283,26 +283,22 @@ fn Curves.halfway(self, from: Point, to: Point) -> Point {
 }
 
 // Slides each falling point left until it's `gap` degrees from its twin, or runs out of room.
-pub fn Curves.widen(edit self, gap: Size) {
-  claim @rows.size == old @rows.size and @stall == old @stall and @limit == old @limit
-  claim every i, was in old @rows { @rows[i].rising == was.rising }
-  claim every i, was in old @rows { @rows[i].falling.percent == was.falling.percent }
-  claim every i, was in old @rows { was.width() <= @rows[i].width() <= max(was.width(), gap) }
+pub fn Curves.widened(self, gap: Size) -> Curves {
+  claim result.rows.size == @rows.size and result.stall == @stall and result.limit == @limit
+  claim every i, was in @rows { result.rows[i].rising == was.rising }
+  claim every i, was in @rows { result.rows[i].falling.percent == was.falling.percent }
+  claim every i, was in @rows { was.width() <= result.rows[i].width() <= max(was.width(), gap) }
 
   // A point only stops short if every degree to its left is taken.
-  claim every i, row in @rows { row.width() >= gap or row.falling.degrees == coolest + i }
+  claim every i, row in result.rows { row.width() >= gap or row.falling.degrees == coolest + i }
 
-  @rows = List.filled_by(@rows.size, index => {
+  rows = List.filled_by(@rows.size, index => {
     Row { rising, falling } = @rows[index]
     degrees = max(coolest + index, min(falling.degrees, Int(rising.degrees) - gap))
     Row { rising, falling: Point { ..falling, degrees } }
   })
-}
 
-pub fn Curves.widened(self, gap: Size) -> Curves {
-  var wider = copy self
-  wider.widen(gap)
-  wider
+  Curves { rows, stall: @stall, limit: @limit }
 }
 
 spec fn Row.width(self) -> Int { @rising.degrees - @falling.degrees }

@@ -34,7 +34,7 @@ fn calm() {
     return
   }
 
-  if not editor.change(it => it.curves.widen(gap)) { return }
+  if not editor.change(it => it.curves = it.curves.widened(gap)) { return }
   toasts.show("Widened the gap between the curves to {gap} °C.", kind: :success)
 }
 
