@@ -56,7 +56,7 @@ spec fn ends_leg(trace: Trace, leg: Int, start: Int, turn: Turn) -> Bool {
     and holds_course(trace, leg, start, turn.second)
     and any at in start..turn.second {
       is_extreme(trace, leg, start, turn.second, at)
-        and turn.extreme == trace.at(at)
+        and turn.extreme == Sample { degrees: trace.degrees[at], speed: trace.speeds[at] }
         and setback(trace, leg, at, turn.second) >= audible_change
     }
 }
