@@ -287,7 +287,9 @@ pub fn Curves.widened(self, gap: Size) -> Curves {
   claim result.rows.size == @rows.size and result.stall == @stall and result.limit == @limit
   claim every i, was in @rows { result.rows[i].rising == was.rising }
   claim every i, was in @rows { result.rows[i].falling.percent == was.falling.percent }
-  claim every i, was in @rows { was.width() <= result.rows[i].width() <= max(was.width(), gap) }
+  claim every i, was in @rows {
+    was.width() <= result.rows[i].width() <= max(was.width(), gap)
+  }
 
   // A point only stops short if every degree to its left is taken.
   claim every i, row in result.rows { row.width() >= gap or row.falling.degrees == coolest + i }
@@ -311,6 +313,13 @@ pub fn Curves.stepped_speed(self, percent: Percent, step: Int) -> Percent {
   // A step never gets stuck, or goes the wrong way.
   claim if step > 0 { result >= min(percent + step, 100) }
   claim if step < 0 { result <= max(percent + step, 0) }
+
+  // Nor does it go past a speed that would have done.
+  claim every other: Percent {
+    if other == 0 or other >= @stall {
+      other == result or not is_between(percent + step, other, result)
+    }
+  }
 
   next = (percent + step).clamp(0, 100)
   if next == 0 or next >= @stall { next } else if step > 0 { @stall } else { 0 }
