@@ -160,6 +160,8 @@ pub proof fn every_surge_is_found(trace: Trace, start: Int, out: Int, back: Int,
   prove first < heard.size and heard[first].second <= back
   prove first + 1 < heard.size and heard[first + 1].second <= end
   prove range_list(1, heard.size)[first] == first + 1
+
+  // The swing between those two turns is the reversal that's found.
   prove quick_reversals(trace).has(swing(heard[first], heard[first + 1]))
 }
 
