@@ -20,9 +20,23 @@ Chromium. `stet run --watch` serves it, and `stet release` writes it to site/dis
 
 - **Which controller?** The page assumes one that takes both curves, reads whole degrees, and draws
   straight lines between points. One that has a single curve, or jumps between points, won't
-  behave as the replay does.
+  behave as the replay does. The factory's curves, once widened, have 4 quick reversals here, 109 on
+  one that jumps, and 3,791 on one that has only the rising curve.
 - **Is the point limit for each curve, or for both?** Here it's for each: it limits the table's
   rows, and a row has a point of each curve. If yours counts both together, give half its limit.
+- **May the line between two entries cross the stall zone?** The brief only rules out entries, so it
+  does, and the replay takes the fan to be stopped there. Silent idle in a 28 °C room holds it at
+  1–19% for 12 hours, where a real fan may twitch or hum. The alternative is to keep an entry that's
+  off one degree from the next, which can cost a point.
+- **Is slow cycling hunting?** Here it isn't. Widen Silent idle at a stall speed of 40 and a limit
+  of 2, and it "doesn't hunt", yet starts 100 times a day. The report counts those reversals. The
+  alternative is to give them bands too, and have the search avoid them.
+- **May calm cost noise?** The search ignores the time spent loud. With a 200 W chip and the compact
+  cooler, widening takes it from 3½ hours to 9½. The alternative is to warn, or to refuse.
+- **Should a table that overheats say so on paper?** The report warns of 100 °C, but the printout
+  and the CSV don't. Nothing keeps a table cool: even lowering the point limit can raise the peak.
+- **Must the last minute's edits outlast a browser's crash?** Its storage doesn't promise that.
+  Stet's `:unsent` area does, but existing saves would have to be moved there.
 
 ## The rules that it keeps
 
@@ -34,12 +48,15 @@ These are **proved**, for every table that any edit can make:
   whether it's at a point or between two.
 - Each curve passes through its points, and never asks for less fan when it's hotter.
 - The printed entries and the CSV hold the curves' own numbers, in the right columns and order.
-  Straight lines through them give the speeds that were replayed, so the rules above hold there too.
+  Straight lines through them give the speeds that the replay's controller asks for, so on paper too
+  the falling curve never asks for less.
 
 These are **proved** about the edits:
 
 - A moved point gets as near to where it's put as the rules allow. The others move only as far as
   they must.
+- A step in speed goes at least as far as it's asked to, within 0 to 100%, and stops at the first
+  speed that's allowed.
 - A new stall speed lifts the entries between off and itself to that speed, and changes no other.
 - A lower limit only removes rows, no more than it must, and never the first or the last. That it
   picks those which bend the curves least is only tested.
@@ -66,10 +83,10 @@ These are **proved** about a replay, which can't panic, and nor can its report:
   points by hand may still calm the fan.
 
 The proofs stop at those functions. The rest is **only tested**: what the page passes to them, all
-that it draws and does, the workloads, and the values of the thresholds (5 points, 60 seconds, ten
-reversals and 25 °C). A second, plain model checks the figures and the bands for whole days, on
-generated curves, computers and hours. Tests check which speed the sound is given, but not how it
-sounds.
+that it draws and does, the workloads, a calm report's count of all reversals, and the values of the
+thresholds (5 points, 60 seconds, ten reversals and 25 °C). A second, plain model checks the figures
+and the bands for whole days, on generated curves, computers and hours. Tests check which speed the
+sound is given, but not how it sounds.
 
 A saved setup and a preset are **checked at run time** against the table's rules, as they're loaded.
 
@@ -97,7 +114,8 @@ reversals, and the median time from one to the next.
   pushes others out of its way, and they spring back until it's let go. Escape cancels a drag.
 - A point is selected when it's pressed or moved, or by Enter. Tab passes over it.
 - A point put in the stall zone goes to off or to the stall speed, whichever is nearer, and a single
-  step goes right across. A higher stall speed lifts slow entries, and leaves those that are off.
+  step goes right across, as does a typed speed that's one away. A higher stall speed lifts slow
+  entries, and leaves those that are off. Lowering it again doesn't bring them back, but Undo does.
 - The line from an entry that's off to the next one crosses the stall zone. The fan is stopped there.
 - A lower limit removes the rows that bend the curves least. Undo brings them back.
 - The setup is saved in the browser and shared by its tabs. A reload, or a change in another tab,
