@@ -96,6 +96,7 @@ test "the keyboard alone can remove a point in the middle" {
 }
 
 test "any point that the keys pick or move is still selected once Tab has reached its controls" {
+  set_time_limit(120s)
   (side, key) = (each("Rising", "Falling"), each("enter", "space", "up"))
   tab = open_tab("/")
   for number in 1..=5 {

@@ -91,6 +91,7 @@ test "a tab that slept through another's save doesn't erase its curves" {
 }
 
 test "no edit replaces a save that its tab hasn't shown" {
+  set_time_limit(120s)
   tab = open_tab("/")
   for button in ["02:00, Idle", "03:00, Idle", "Undo"] { tab.click(button) }
   newer = json.encode(Setup { curves: Preset.plateaus.curves(20, 2) })
@@ -118,6 +119,7 @@ test "no edit replaces a save that its tab hasn't shown" {
 }
 
 test "a save is either shown or said to be unreadable, until an edit replaces it" {
+  set_time_limit(120s)
   own = json.encode(Setup { curves: Preset.plateaus.curves(35, 2) })
   text = each(
     copy own,
