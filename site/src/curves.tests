@@ -1,4 +1,5 @@
 import json
+import ./controller { asked_speed }
 import ./samples { curves_of, row, three_rows }
 
 test "rows that break a rule make no curves" {
@@ -95,4 +96,25 @@ test "a row is refused if the table is full, or its neighbors are a degree apart
   expect full.insert(1) fails Refusal.table_is_full
   var tight = curves_of([row((50, 30), (40, 30)), row((60, 60), (41, 60))])
   expect tight.insert(1) fails Refusal.no_room
+}
+
+test "whatever numbers a save is given, the curves that are read keep the brief's rules" (
+  damage: List<(u8, u8)>,
+) {
+  var pieces: List<Text> = json.encode(three_rows()).split(':').list().map(piece => "{piece}")
+  for (place, number) in damage[..min(damage.size, 3)] {
+    at = Int(place) % pieces.size
+    digits = pieces[at].bytes.skip(0, ascii_set("0123456789"))
+    if digits > 0 { pieces[at] = "{number % 110}{pieces[at][digits..]}" }
+  }
+
+  loaded = json.try_decode<Curves>(pieces.join(":")) else return
+  expect 2 <= loaded.rows.size <= loaded.limit
+  for entry in loaded.rows {
+    for side in Side.all { expect not (0 < entry.point(side).percent < loaded.stall) }
+  }
+
+  for degrees in coolest..=hottest {
+    expect asked_speed(loaded, :falling, degrees) >= asked_speed(loaded, :rising, degrees)
+  }
 }
