@@ -1,4 +1,5 @@
 import test_tabs { css, open_tab }
+import ./steps { enter, has_tick, headline, notices, report_warnings, table_warnings }
 
 with test_tabs
 
@@ -41,4 +42,38 @@ test "an edit reaches the table, the copy and the download" {
   tab.click("Download")
   edited = factory_csv.replace("2,40,28,38,28", "2,40,28,38,33")
   expect tab.copied() == edited and tab.downloads()[0].text() == edited
+}
+
+const no_fan_csv = """
+  point,rising_celsius,rising_percent,falling_celsius,falling_percent
+  1,30,0,28,0
+  2,40,0,38,0
+  3,54,0,52,0
+  4,70,0,68,0
+  5,85,0,83,0
+
+  """
+
+test "a table that overheats warns of it on screen, on paper, and as it's copied or downloaded" {
+  too_hot: List<Text> = [
+    "Too hot: the chip sits at 100 °C and slows itself down for 2 h 56 min. It needs more cooling.",
+  ]
+  tab = open_tab("/")
+  tab.press_in("Falling point 5", "enter")
+  enter(tab, "Point's speed", "0")
+  expect report_warnings(tab) == too_hot and table_warnings(tab) == too_hot
+  expect headline(tab) == "The chip overheats" and not has_tick(tab)
+  tab.set_printing(true)
+  expect tab.is_visible(too_hot[0]) and not tab.is_visible(css(".verdict"))
+  tab.set_printing(false)
+
+  tab.click("Copy")
+  expect notices(tab, "warning") == too_hot and tab.copied() == no_fan_csv
+  tab.press_in("Download", "enter")
+  expect notices(tab, "warning") == too_hot + too_hot
+  expect tab.downloads().map(file => file.text()) == [no_fan_csv]
+
+  tab.click("Undo")
+  expect headline(tab) == "The fan hunts in 2 bands"
+  expect report_warnings(tab) == [] and table_warnings(tab) == []
 }

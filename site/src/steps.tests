@@ -7,6 +7,19 @@ pub const factory_rows: List<Text> = [
 
 pub fn table_rows(tab: BrowserTab) -> List<Text> { tab.texts(css("tbody tr")) }
 
+pub fn headline(tab: BrowserTab) -> Text { tab.texts(css(".verdict h2"))[0] }
+
+// This looks for the tick's own strokes, so a class or a color can't pass for it.
+pub fn has_tick(tab: BrowserTab) -> Bool { tab.count(css(`path[d="M20 6 9 17l-5-5"]`)) > 0 }
+
+pub fn report_warnings(tab: BrowserTab) -> List<Text> { tab.texts(css(".verdict .alert")) }
+
+pub fn table_warnings(tab: BrowserTab) -> List<Text> { tab.texts(css("#controller-table .alert")) }
+
+pub fn notices(tab: BrowserTab, kind: Str) -> List<Text> {
+  tab.texts(css("[data-kind={kind}]")).map(it => it.replace(" ×", ""))
+}
+
 fn pixels(tab: BrowserTab, degrees: F64, percent: F64) -> (F64, F64) {
   plot = tab.bounding_box(css("#curve-plot"))
   (plot.width * (degrees - 20.0) / 80.0, plot.height * (100.0 - percent) / 100.0)

@@ -5,7 +5,7 @@ import ./presets
 import ./samples { curves_of, row }
 import ./heat { Machine }
 import ./setup { Setup }
-import ./steps { enter, table_rows }
+import ./steps { enter, has_tick, headline, report_warnings, table_rows }
 
 with test_tabs
 
@@ -52,4 +52,15 @@ test "a fan that starts and stops every few minutes isn't said to have stopped r
     "There's no temperature at which its speed keeps reversing within 60 seconds. "
       + "Counting slower swings too, it reverses 199 times on this day.",
   ]
+}
+
+test "overheating takes the headline from a band, which is still listed, with Widen" {
+  tab = open_tab("/")
+  enter(tab, "Chip's full power (W)", "250")
+  expect headline(tab) == "The chip overheats" and not has_tick(tab)
+  expect report_warnings(tab) == [
+    "Too hot: the chip sits at 100 °C and slows itself down for 1 h 15 min. It needs more cooling.",
+  ]
+  expect tab.texts(css(".verdict li strong")) == ["37–58 °C"]
+  expect tab.is_enabled("Widen the gap until it's calm")
 }
