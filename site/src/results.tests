@@ -1,12 +1,12 @@
 // The proofs stop at the functions that the page calls. These check what it passes to them, with a
 // setup that differs from the first screen's in every part.
-import json
-import test_tabs { BrowserTab, css, open_blank_tab }
+import test_tabs { css }
 import ./heat { Machine }
 import ./plain_model
 import ./presets { Preset }
 import ./samples { curves_of, row }
 import ./setup { Setup }
+import ./steps { open_with }
 import ./words { time_spent }
 import ./workload { Load }
 
@@ -23,13 +23,6 @@ fn night_owl() -> Setup {
     day: List.filled_by(24, hour => if hour < 3 { Load.gaming } else { Load.idle }),
     loud: 65,
   }
-}
-
-fn open_with(given: Setup) -> BrowserTab {
-  tab = open_blank_tab()
-  tab.store(:local, "setup", json.encode(given))
-  tab.visit("/")
-  tab
 }
 
 fn plain_figures(given: Setup) -> List<Text> {

@@ -1,9 +1,18 @@
 // Steps that the page tests share.
-import test_tabs { BrowserTab, css }
+import json
+import test_tabs { BrowserTab, css, open_blank_tab }
+import ./setup { Setup }
 
 pub const factory_rows: List<Text> = [
   "1 30 25 28 25", "2 40 28 38 28", "3 54 54 52 54", "4 70 58 68 58", "5 85 100 83 100",
 ]
+
+pub fn open_with(given: Setup) -> BrowserTab {
+  tab = open_blank_tab()
+  tab.store(:local, "setup", json.encode(given))
+  tab.visit("/")
+  tab
+}
 
 pub fn table_rows(tab: BrowserTab) -> List<Text> { tab.texts(css("tbody tr")) }
 

@@ -1,0 +1,59 @@
+// Whatever the setup, the page reassures and warns just as the plain model's day calls for.
+import test_tabs { css }
+import ./curves { Handle, Percent, Point, PointLimit, Side }
+import ./heat { Machine }
+import ./plain_model
+import ./presets { Preset }
+import ./setup { Setup }
+import ./steps { has_tick, headline, notices, open_with, report_warnings, table_warnings }
+import ./words { time_spent }
+
+with test_tabs
+
+// Curves drawn from scratch nearly always hunt or overheat, so these begin as a preset.
+data Choices {
+  preset: Preset,
+  stall: Percent,
+  limit: PointLimit,
+  moved: (Side, u8, Point)?,
+  machine: Machine,
+}
+
+fn Choices.setup(self) -> Setup {
+  var curves = @preset.curves(@stall, @limit)
+  if @moved is some((side, index, wanted)) {
+    curves.move(Handle { side, index: Int(index) % curves.rows.size }, wanted)
+  }
+
+  Setup { curves, machine: @machine }
+}
+
+fn expect_an_honest_page(given: Setup) {
+  tab = open_with(given)
+  day = plain_model.figures(given)
+  bands = plain_model.troubles(given).size
+  expect has_tick(tab) == (day.throttled == 0 and bands == 0)
+  expect (headline(tab) == "The fan doesn't hunt") == has_tick(tab)
+  expect (headline(tab) == "The chip overheats") == (day.throttled > 0)
+  expect tab.count(css(".verdict li")) == bands
+  expect tab.is_visible("Widen the gap until it's calm") == (bands > 0)
+
+  var too_hot = List<Text>()
+  if day.throttled > 0 {
+    too_hot.push(
+      "Too hot: the chip sits at 100 °C and slows itself down for {time_spent(day.throttled)}. "
+        + "It needs more cooling."
+    )
+  }
+
+  expect report_warnings(tab) == too_hot and table_warnings(tab) == too_hot
+  tab.click("Copy")
+  expect tab.copied() is not none and notices(tab, "warning") == too_hot
+  tab.press_in("Download", "enter")
+  expect tab.downloads().size == 1 and notices(tab, "warning") == too_hot + too_hot
+}
+
+test "no table is passed off as better or worse than it is" (choices: Choices) {
+  set_time_limit(120s)
+  expect_an_honest_page(choices.setup())
+}
