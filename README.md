@@ -33,10 +33,24 @@ Chromium. `stet run --watch` serves it, and `stet release` writes it to site/dis
   alternative is to give them bands too, and have the search avoid them.
 - **May calm cost noise?** The search ignores the time spent loud. With a 200 W chip and the compact
   cooler, widening takes it from 3½ hours to 9½. The alternative is to warn, or to refuse.
-- **Should a table that overheats say so on paper?** The report warns of 100 °C, but the printout
-  and the CSV don't. Nothing keeps a table cool: even lowering the point limit can raise the peak.
 - **Must the last minute's edits outlast a browser's crash?** Its storage doesn't promise that.
   Stet's `:unsent` area does, but existing saves would have to be moved there.
+
+## What it warns of
+
+The report's headline is the first of these that fits the day, and only the last has a green tick.
+
+| The day has | Headline |
+|-|-|
+| a second at 100 °C | The chip overheats |
+| a band | The fan hunts in 2 bands |
+| none of those | The fan doesn't hunt |
+
+Whatever the headline, any bands are listed, and Widen is offered for them.
+
+- **A table may overheat,** and no edit is refused for that. Even a lower point limit can raise the
+  peak. The report and the table say "Too hot", on paper too. Copy and Download give that warning as
+  a notice, and the CSV itself holds only the table.
 
 ## The rules that it keeps
 
@@ -73,6 +87,7 @@ These are **proved** about a replay, which can't panic, and nor can its report:
   arithmetic is only tested.
 - The peak is the highest reading. The times spent loud, stopped and at 100 °C count exactly those
   seconds.
+- The headline that's chosen is the first that fits the replayed day.
 - The quick reversals are exactly those that "The model" describes. If the speed goes one way, back,
   and the first way again within a minute, by 5 points or more each time, one is always found.
 - The bands cover exactly the degrees that ten or more quick reversals swept over. Each gives the
@@ -81,6 +96,10 @@ These are **proved** about a replay, which can't panic, and nor can its report:
 - The gap that the search finds leaves no band in the report, and every narrower one leaves some.
   If it finds none, no gap up to 25 °C works. That's for one width along the whole curve: moving
   points by hand may still calm the fan.
+
+It's also **proved** that each write to the clipboard and each download comes after a check, which
+shows a warning if the report that it's given has a second at 100 °C. That it's given this table's
+report, the warning's words and the warning on paper are only tested.
 
 The proofs stop at those functions. The rest is **only tested**: what the page passes to them, all
 that it draws and does, the workloads, a calm report's count of all reversals, and the values of the

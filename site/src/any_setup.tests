@@ -33,8 +33,7 @@ fn expect_an_honest_page(given: Setup) {
   day = plain_model.figures(given)
   bands = plain_model.troubles(given).size
   expect has_tick(tab) == (day.throttled == 0 and bands == 0)
-  expect (headline(tab) == "The fan doesn't hunt") == has_tick(tab)
-  expect (headline(tab) == "The chip overheats") == (day.throttled > 0)
+  expect headline(tab) == plain_model.headline(given)
   expect tab.count(css(".verdict li")) == bands
   expect tab.is_visible("Widen the gap until it's calm") == (bands > 0)
 

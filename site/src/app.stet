@@ -7,6 +7,11 @@ import ./editor
 import ./machine_panel { MachinePanel }
 import ./replay_panel { ReplayPanel }
 import ./verdict { Verdict }
+import ./warnings
+
+// Nothing is copied or downloaded without the check for overheating.
+claim before Clipboard.write(_) { warnings.warn_if_too_hot called }
+claim before Files.download(_) { warnings.warn_if_too_hot called }
 
 type Shortcut = undo | redo | cancel_drag
 

@@ -5,10 +5,13 @@ import extra/data_table
 import widgets/toasts
 import ./editor
 import ./printout
+import ./results
+import ./warnings { Warnings, warn_if_too_hot }
 
 action copy_table() {
   skip if running
 
+  warn_if_too_hot(results.summary)
   if await Clipboard.write(printout.as_csv(editor.curves)) {
     toasts.show("Copied the table.", kind: :success)
   } else {
@@ -17,6 +20,7 @@ action copy_table() {
 }
 
 fn download_table() {
+  warn_if_too_hot(results.summary)
   Files.download(File([printout.as_csv(editor.curves)], "fan-curve.csv"))
 }
 
@@ -47,6 +51,7 @@ pub view ControllerTable() {
         <button class="small" on.click={Window.print()}><Icon name={icons.printer}/>"Print"</button>
       </div>
     </div>
+    <Warnings/>
     <p>
       "{@curves.rows.size} of {@curves.limit} points. Every speed is off, or at least {@curves.stall}%."
     </p>

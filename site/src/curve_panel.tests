@@ -73,13 +73,13 @@ test "a preset is fitted to the stall speed and the limit" {
   expect table_rows(tab) == ["1 30 40 24 40", "2 95 100 84 100"]
 }
 
-test "a fan that never turns is calm, but the page warns of the heat" {
+test "a fan that never turns has no reversals, but the page warns of the heat" {
   tab = open_tab("/")
   expect tab.count(css(".verdict .alert")) == 0
   tab.press_in("Falling point 5", "enter")
   enter(tab, "Point's speed", "0")
   expect tab.texts(css(".figure")) == ["100 °C", "None", "0", "24 h 0 min"]
-  expect tab.is_visible("The fan doesn't hunt") and tab.has_text(css(".verdict .alert"), "Too hot")
+  expect tab.is_visible("The chip overheats") and tab.has_text(css(".verdict .alert"), "Too hot")
   no_fan = Setup { curves: curves_of([row((20, 0), (20, 0)), row((99, 0), (99, 0))]) }
   throttled = time_spent(plain_model.figures(no_fan).throttled)
   expect tab.has_text(css(".verdict .alert"), "down for {throttled}.")

@@ -134,3 +134,12 @@ fn trouble_in(band: Band, swings: [Swing], day: [Load]) -> Trouble {
     example: typical[middle].second,
   }
 }
+
+pub fn headline(given: Setup) -> Text {
+  if figures(given).peak >= 100 { return "The chip overheats" }
+  match troubles(given).size {
+    0 => "The fan doesn't hunt"
+    1 => "The fan hunts in 1 band"
+    bands => "The fan hunts in {bands} bands"
+  }
+}

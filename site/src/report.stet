@@ -66,6 +66,29 @@ pub fn Report.new(trace: Trace, day: Day, loud: Percent) -> Report {
   }
 }
 
+pub type Headline = overheats | hunts | calm
+
+// The worst that can be said of the day.
+pub fn Report.headline(self) -> Headline {
+  if @throttled_seconds > 0 { return :overheats }
+  if not @troubles.is_empty() { return :hunts }
+  :calm
+}
+
+pub proof fn the_headline_is_true_of_the_day(trace: Trace, day: Day, loud: Percent) {
+  require trace.speeds.size <= day_seconds
+
+  spec summary = Report(trace, day, loud)
+  spec headline = summary.headline()
+  spec overheats = any degrees in trace.degrees { degrees >= 100 }
+  spec hunts = any degrees in 0..=hottest { hunts_at(hunting.quick_reversals(trace), degrees) }
+  claim (headline == :overheats) == overheats
+  claim (headline == :hunts) == (hunts and not overheats)
+  claim (headline == :calm) == not (overheats or hunts)
+
+  prove if summary.troubles.first() is some(it) { hunts_at(summary.reversals, it.band.low) }
+}
+
 fn describe(band: Band, reversals: [Reversal], day: Day) -> Trouble {
   require every it in reversals { 0 <= it.second < day_seconds }
   require reversals.count(it => it.touches(band)) >= band_reversals

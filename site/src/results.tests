@@ -6,7 +6,7 @@ import ./plain_model
 import ./presets { Preset }
 import ./samples { curves_of, row }
 import ./setup { Setup }
-import ./steps { open_with }
+import ./steps { headline, open_with }
 import ./words { time_spent }
 import ./workload { Load }
 
@@ -59,7 +59,8 @@ test "the page widens to the first gap that the plain model finds calm" {
   tab = open_with(given)
   tab.click("Widen the gap until it's calm")
   expect tab.is_visible("Widened the gap between the curves to {gap} °C.")
-  expect tab.is_visible("The fan doesn't hunt")
+  expect tab.count(css(".band")) == 0
+  expect headline(tab) == plain_model.headline(Setup { ..given, curves: given.curves.widened(gap) })
 }
 
 test "a fan is never called calm without saying how often it still reverses" {
@@ -73,6 +74,6 @@ test "a fan is never called calm without saying how often it still reverses" {
   )
   count = plain_model.reversals_at_any_pace(Setup { curves })
   tab = open_with(Setup { curves })
-  expect tab.is_visible("The fan doesn't hunt")
+  expect tab.count(css(".band")) == 0 and headline(tab) == plain_model.headline(Setup { curves })
   expect tab.has_text(css(".verdict"), "it reverses {count} times on this day.")
 }

@@ -1,5 +1,7 @@
-h2 { display: flex; gap: 0.5rem; align-items: center; color: var(--calm); font-size: 1.35rem }
+h2 { display: flex; gap: 0.5rem; align-items: center; font-size: 1.35rem }
+h2.overheats { color: var(--destructive) }
 h2.hunts { color: var(--hunting) }
+h2.calm { color: var(--calm) }
 
 dl { display: grid; grid-template-columns: 1fr 1fr; gap: 0.5rem; margin: 0 }
 dl > div { display: block; padding: 0.5rem 0.75rem; border-radius: var(--radius); background: var(--well) }

@@ -7,6 +7,7 @@ import ./hunting
 import ./player
 import ./report { Report, Trouble }
 import ./results
+import ./warnings { Warnings }
 import ./words
 
 table Figure | label: Str {
@@ -47,6 +48,7 @@ fn watch(trouble: Trouble) {
 
 pub view Verdict() {
   live summary = results.summary
+  live headline = @summary.headline()
   live band_count = @summary.troubles.size
 
   <section class="panel verdict" aria-label="Report">
@@ -56,21 +58,16 @@ pub view Verdict() {
         "Check the stall speed and the point limit."
       </p>
     }
-    <h2 class.hunts={@band_count > 0} aria-live="polite">
-      if @band_count > 0 {
-        <Icon name={icons.activity}/>
-        "The fan hunts in {@band_count.with_noun("band", "bands")}"
-      } else {
-        <Icon name={icons.check}/>
-        "The fan doesn't hunt"
+    <h2 class={@headline.name} aria-live="polite">
+      match @headline {
+        :overheats => { <Icon name={icons.flame}/>"The chip overheats" }
+        :hunts => {
+          <Icon name={icons.activity}/>"The fan hunts in {@band_count.with_noun("band", "bands")}"
+        }
+        :calm => { <Icon name={icons.check}/>"The fan doesn't hunt" }
       }
     </h2>
-    if @summary.throttled_seconds > 0 {
-      <p class="alert danger">
-        "Too hot: the chip sits at 100 °C and slows itself down for "
-        "{words.time_spent(@summary.throttled_seconds)}. It needs more cooling."
-      </p>
-    }
+    <Warnings/>
     <dl>
       for figure in Figure.all { <FigureTile figure={figure}/> }
     </dl>
