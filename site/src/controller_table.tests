@@ -77,3 +77,22 @@ test "a table that overheats warns of it on screen, on paper, and as it's copied
   expect headline(tab) == "The fan hunts in 2 bands"
   expect report_warnings(tab) == [] and table_warnings(tab) == []
 }
+
+test "a table whose lines ask for less than the stall speed says for how long" {
+  twitching: List<Text> = [
+    "For 12 h 12 min the fan is asked for less than its stall speed, and may twitch or hum.",
+  ]
+  tab = open_tab("/")
+  tab.click("Silent idle")
+  enter(tab, "Room (°C)", "28")
+  expect headline(tab) == "The fan hunts in 1 band"
+  expect report_warnings(tab) == twitching and table_warnings(tab) == twitching
+  tab.set_printing(true)
+  expect tab.is_visible(twitching[0]) and not tab.is_visible(css(".verdict"))
+  expect tab.is_visible("6 of 8 points. Every entry is off, or at least 20%.")
+  tab.set_printing(false)
+
+  enter(tab, "Stall speed", "0")
+  expect report_warnings(tab) == [] and table_warnings(tab) == []
+  expect tab.is_visible("6 of 8 points.") and not tab.has_text(css("main"), "Every entry")
+}
