@@ -45,7 +45,16 @@ fn expect_an_honest_page(given: Setup) {
     )
   }
 
-  expect report_warnings(tab) == too_hot and table_warnings(tab) == too_hot
+  var warnings = copy too_hot
+  stalled = plain_model.stalled_seconds(given)
+  if stalled > 0 {
+    warnings.push(
+      "For {time_spent(stalled)} the fan is asked for less than its stall speed, "
+        + "and may twitch or hum."
+    )
+  }
+
+  expect report_warnings(tab) == warnings and table_warnings(tab) == warnings
   tab.click("Copy")
   expect tab.copied() is not none and notices(tab, "warning") == too_hot
   tab.press_in("Download", "enter")

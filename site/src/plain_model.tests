@@ -25,17 +25,21 @@ fn speed_on(points: [Point], degrees: Int) -> Int {
   speed
 }
 
-// Each second's reading, and each second's speed.
-fn replayed(given: Setup) -> (List<Int>, List<Int>) {
+// Each second's reading, what the controller then asked for, and how fast the fan turned.
+data Replayed { readings: List<Int>, requests: List<Int>, speeds: List<Int> }
+
+fn replayed(given: Setup) -> Replayed {
   rising = given.curves.rows.map(row => row.rising)
   falling = given.curves.rows.map(row => row.falling)
   (room, cooler) = (F64(given.machine.room), given.machine.cooler)
-  var chip = room, sink = room, asked = 0, readings = List<Int>(), speeds = List<Int>()
+  var chip = room, sink = room, asked = 0
+  var readings = List<Int>(), requests = List<Int>(), speeds = List<Int>()
   for power in workload.demand(given.day) {
     degrees = chip.round().to_int() else panic("the chip's temperature is a number")
     asked = min(max(asked, speed_on(rising, degrees)), speed_on(falling, degrees))
     speed = if asked >= given.curves.stall { asked } else { 0 }
     readings.push(degrees)
+    requests.push(asked)
     speeds.push(speed)
     shed = (cooler.still + cooler.blown * F64(speed) / 100.0) * (sink - room)
     gained = (chip - sink) / 32.0 * F64(given.machine.watts)
@@ -43,11 +47,11 @@ fn replayed(given: Setup) -> (List<Int>, List<Int>) {
     sink += (gained - shed) / cooler.capacity
   }
 
-  (readings, speeds)
+  Replayed { readings, requests, speeds }
 }
 
 pub fn figures(given: Setup) -> Figures {
-  (readings, speeds) = replayed(given)
+  Replayed { readings, speeds, .. } = replayed(given)
   Figures {
     peak: readings.max() else panic("a day isn't empty"),
     throttled: readings.count(degrees => degrees >= 100),
@@ -55,6 +59,10 @@ pub fn figures(given: Setup) -> Figures {
     off: speeds.count(speed => speed == 0),
     reversals: quick_swings(readings, speeds).size,
   }
+}
+
+pub fn stalled_seconds(given: Setup) -> Int {
+  replayed(given).requests.count(asked => 0 < asked < given.curves.stall)
 }
 
 fn turning_seconds(speeds: [Int]) -> List<Int> {
@@ -72,7 +80,7 @@ fn turning_seconds(speeds: [Int]) -> List<Int> {
 
 // The day's first rise doesn't reverse anything.
 pub fn reversals_at_any_pace(given: Setup) -> Int {
-  max(turning_seconds(replayed(given).1).size, 1) - 1
+  max(turning_seconds(replayed(given).speeds).size, 1) - 1
 }
 
 data Swing { second: Int, points: Int, coolest: Int, hottest: Int }
@@ -99,7 +107,7 @@ fn quick_swings(readings: [Int], speeds: [Int]) -> List<Swing> {
 }
 
 pub fn troubles(given: Setup) -> List<Trouble> {
-  (readings, speeds) = replayed(given)
+  Replayed { readings, speeds, .. } = replayed(given)
   swings = quick_swings(readings, speeds)
   var found = List<Trouble>(), low = 0
   for degrees in 0..=101 {
