@@ -24,10 +24,6 @@ Chromium. `stet run --watch` serves it, and `stet release` writes it to site/dis
   one that jumps, and 3,791 on one that has only the rising curve.
 - **Is the point limit for each curve, or for both?** Here it's for each: it limits the table's
   rows, and a row has a point of each curve. If yours counts both together, give half its limit.
-- **May the line between two entries cross the stall zone?** The brief only rules out entries, so it
-  does, and the replay takes the fan to be stopped there. Silent idle in a 28 °C room holds it at
-  1–19% for 12 hours, where a real fan may twitch or hum. The alternative is to keep an entry that's
-  off one degree from the next, which can cost a point.
 - **Is slow cycling hunting?** Here it isn't. Widen Silent idle at a stall speed of 40 and a limit
   of 2, and it "doesn't hunt", yet starts 100 times a day. The report counts those reversals. The
   alternative is to give them bands too, and have the search avoid them.
@@ -51,6 +47,9 @@ Whatever the headline, any bands are listed, and Widen is offered for them.
 - **A table may overheat,** and no edit is refused for that. Even a lower point limit can raise the
   peak. The report and the table say "Too hot", on paper too. Copy and Download give that warning as
   a notice, and the CSV itself holds only the table.
+- **The line from an entry that's off to the next may cross the stall zone.** The replay takes the
+  fan to be stopped there, but a real one may twitch or hum. The report and the table, on paper too,
+  say how long it's asked for more than off and less than its stall speed.
 
 ## The rules that it keeps
 
@@ -85,8 +84,8 @@ These are **proved** about a replay, which can't panic, and nor can its report:
   second's reading, or else held. The fan is stopped just when that's below its stall speed.
 - Each reading is the heat model's, after the work and the fan speeds so far. The model's own
   arithmetic is only tested.
-- The peak is the highest reading. The times spent loud, stopped and at 100 °C count exactly those
-  seconds.
+- The peak is the highest reading. The times spent loud, stopped, at 100 °C and asked for less than
+  the stall speed count exactly those seconds.
 - The headline that's chosen is the first that fits the replayed day.
 - The quick reversals are exactly those that "The model" describes. If the speed goes one way, back,
   and the first way again within a minute, by 5 points or more each time, one is always found.
@@ -135,7 +134,6 @@ reversals, and the median time from one to the next.
 - A point put in the stall zone goes to off or to the stall speed, whichever is nearer, and a single
   step goes right across, as does a typed speed that's one away. A higher stall speed lifts slow
   entries, and leaves those that are off. Lowering it again doesn't bring them back, but Undo does.
-- The line from an entry that's off to the next one crosses the stall zone. The fan is stopped there.
 - A lower limit removes the rows that bend the curves least. Undo brings them back.
 - The setup is saved in the browser and shared by its tabs. A reload, or a change in another tab,
   clears Undo. A tab that missed a change shows it in place of its own next edit, and says so.

@@ -65,3 +65,11 @@ test "no table is passed off as better or worse than it is" (choices: Choices) {
   set_time_limit(120s)
   expect_an_honest_page(choices.setup())
 }
+
+test "a calm fan in a hot room, and a few seconds below the stall speed, are both warned of" {
+  (curves, machine) = each(
+    (Preset.plateaus.curves(0, 2), Machine { watts: 187, cooler: :compact, room: 45 }),
+    (Preset.silent_idle.curves(3, 2), Machine { watts: 10, cooler: :compact, room: 5 }),
+  )
+  expect_an_honest_page(Setup { curves, machine })
+}

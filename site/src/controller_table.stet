@@ -53,7 +53,8 @@ pub view ControllerTable() {
     </div>
     <Warnings/>
     <p>
-      "{@curves.rows.size} of {@curves.limit} points. Every speed is off, or at least {@curves.stall}%."
+      "{@curves.rows.size} of {@curves.limit} points."
+      if @curves.stall > 0 { " Every entry is off, or at least {@curves.stall}%." }
     </p>
     <data_table.Table table={@table} label="Points" cards={false}/>
     <p class="hint">

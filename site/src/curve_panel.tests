@@ -23,7 +23,7 @@ test "a lower limit trims the table, and then no point can be added" {
   expect tab.is_visible("Removed 2 points to fit the limit.") and tab.is_visible("Point 3")
   tab.click("Add a point")
   expect tab.is_visible("The controller can't hold any more points.")
-  expect tab.is_visible("3 of 3 points. Every speed is off, or at least 20%.")
+  expect tab.is_visible("3 of 3 points. Every entry is off, or at least 20%.")
 }
 
 test "an entry that isn't a whole number in range changes nothing" {
@@ -33,7 +33,7 @@ test "an entry that isn't a whole number in range changes nothing" {
   }
 
   expect table_rows(tab) == factory_rows
-  expect tab.is_visible("5 of 8 points. Every speed is off, or at least 20%.")
+  expect tab.is_visible("5 of 8 points. Every entry is off, or at least 20%.")
 }
 
 test "the fields move the selected point, and show where it really went" {

@@ -7,7 +7,12 @@ import ./heat { Heat, Machine, Reading }
 pub data Sample { degrees: Reading, speed: Percent }
 
 // A sample for each second. As a list of records, a day's worth would make dragging stutter.
-pub data Trace { degrees: List<Reading>, speeds: List<Percent> } where degrees.size == speeds.size
+pub data Trace {
+  degrees: List<Reading>,
+  speeds: List<Percent>,
+  // How long the controller asked for more than off, but less than the stall speed.
+  stalled_seconds: Int,
+} where degrees.size == speeds.size
 
 pub fn Trace.at(self, second: Int) -> Sample {
   Sample { degrees: @degrees[second], speed: @speeds[second] }
@@ -54,6 +59,10 @@ pub fn run(curves: Curves, machine: Machine, demand: [Percent]) -> Trace {
     speed == if asked >= curves.stall { asked } else { 0 }
   }
 
+  claim result.stalled_seconds == range_list(0, demand.size).count(second => {
+    0 < asked_after(curves, result.degrees[..second + 1]) < curves.stall
+  })
+
   claim every second, reading in result.degrees {
     reading == heat_after(machine, demand, result.speeds[..second]).reading()
   }
@@ -68,12 +77,15 @@ pub fn run(curves: Curves, machine: Machine, demand: [Percent]) -> Trace {
   // The whole day is replayed at each step of a drag, so each degree is looked up only once.
   gaps = List.filled_by(hottest + 1, degrees => gap_at(curves, max(degrees, coolest)))
   var readings = List.filled(demand.size, Reading(0)), speeds = List.filled(demand.size, Percent(0))
-  var heat = Heat(machine), asked: Percent = 0
+  var heat = Heat(machine), asked: Percent = 0, stalled_seconds = 0
   for second, power in demand {
     invariant asked == asked_after(curves, readings[..second])
     invariant every past in 0..second {
       speeds[past] == turning_speed(asked_after(curves, readings[..past + 1]), curves.stall)
     }
+
+    invariant stalled_seconds == range_list(0, second)
+      .count(past => { 0 < asked_after(curves, readings[..past + 1]) < curves.stall })
 
     invariant identical(heat, heat_after(machine, demand, speeds[..second]))
     invariant every past in 0..second {
@@ -83,6 +95,7 @@ pub fn run(curves: Curves, machine: Machine, demand: [Percent]) -> Trace {
     degrees = heat.reading()
     asked = gaps[degrees].next_speed(asked)
     speed = turning_speed(asked, curves.stall)
+    if 0 < asked < curves.stall { stalled_seconds += 1 }
     spec earlier_readings = readings
     spec earlier_speeds = speeds
     readings[second] = degrees
@@ -92,5 +105,5 @@ pub fn run(curves: Curves, machine: Machine, demand: [Percent]) -> Trace {
     heat.step(machine, power, speed)
   }
 
-  Trace { degrees: readings, speeds }
+  Trace { degrees: readings, speeds, stalled_seconds }
 }

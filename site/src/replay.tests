@@ -10,6 +10,14 @@ test "the fan goes up by the rising curve, down by the falling one, and stops wh
   expect trace.speeds == [0, 0, 0, 21, 30, 24, 0]
 }
 
+test "neither off nor the stall speed itself counts as less than the stall speed" {
+  // The controller asks for 0, 0, 6, 21, 30, 24 and 8%.
+  (stall, seconds) = each((0, 0), (6, 0), (7, 1), (21, 2), (22, 3))
+  var curves = three_rows()
+  curves.set_stall(stall)
+  expect run(curves, tower, [100, 100, 100, 100, 0, 0, 0]).stalled_seconds == seconds
+}
+
 test "the fan's own cooling feeds back into the temperature" {
   // Half power balances at 22 + 16 + 62.5 / (0.6 + 3.4 * 0.56), which is 62.96.
   trace = run(three_rows(), tower, List.filled(3600, Percent(50)))

@@ -22,6 +22,7 @@ pub data Report {
   loud_seconds: Int,
   off_seconds: Int,
   throttled_seconds: Int,
+  stalled_seconds: Int,
   reversals: List<Reversal>,
   troubles: List<Trouble>,
 }
@@ -35,6 +36,7 @@ pub fn Report.new(trace: Trace, day: Day, loud: Percent) -> Report {
   claim result.loud_seconds == trace.speeds.count(speed => speed >= loud)
   claim result.off_seconds == trace.speeds.count_of(0)
   claim result.throttled_seconds == trace.degrees.count(degrees => degrees >= hottest)
+  claim result.stalled_seconds == trace.stalled_seconds
   claim result.reversals == hunting.quick_reversals(trace)
 
   spec found = result.troubles
@@ -61,6 +63,7 @@ pub fn Report.new(trace: Trace, day: Day, loud: Percent) -> Report {
     loud_seconds: trace.speeds.count(speed => speed >= loud),
     off_seconds: trace.speeds.count(speed => speed == 0),
     throttled_seconds: trace.degrees.count(degrees => degrees == hottest),
+    stalled_seconds: trace.stalled_seconds,
     troubles: bands.map(band => describe(band, reversals, day)),
     reversals,
   }

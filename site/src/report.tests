@@ -71,6 +71,7 @@ fn expect_the_plain_report(given: Setup) {
     reversals: report.reversals.size,
   }
 
+  expect report.stalled_seconds == plain_model.stalled_seconds(given)
   expect report.troubles == plain_model.troubles(given)
   for trouble in report.troubles { expect_a_true_pace(trouble, report.reversals, given.day) }
 }

@@ -20,4 +20,10 @@ pub view Warnings() {
   live summary = results.summary
 
   if @summary.throttled_seconds > 0 { <p class="alert danger">{too_hot(@summary)}</p> }
+  if @summary.stalled_seconds > 0 {
+    <p class="alert warning">
+      "For {words.time_spent(@summary.stalled_seconds)} the fan is asked for less than its stall "
+      "speed, and may twitch or hum."
+    </p>
+  }
 }
