@@ -5,7 +5,7 @@ import ./presets
 import ./samples { curves_of, row }
 import ./heat { Machine }
 import ./setup { Setup }
-import ./steps { enter, has_tick, headline, report_warnings, table_rows }
+import ./steps { enter, has_tick, headline, report_warnings, table_rows, table_warnings }
 
 with test_tabs
 
@@ -63,4 +63,49 @@ test "overheating takes the headline from a band, which is still listed, with Wi
   ]
   expect tab.texts(css(".verdict li strong")) == ["37–58 °C"]
   expect tab.is_enabled("Widen the gap until it's calm")
+}
+
+test "a fan that starts a hundred times a day gets no tick" {
+  tab = open_tab("/")
+  tab.click("Silent idle")
+  enter(tab, "Stall speed", "40")
+  enter(tab, "Point limit", "2")
+  tab.click("Widen the gap until it's calm")
+  expect tab.has_text(css("main"), "between the curves to 15 °C.") and tab.count(css(".band")) == 0
+  expect headline(tab) == "The fan keeps starting and stopping" and not has_tick(tab)
+  expect tab.texts(css("#starts")) == [
+    "The fan starts 100 times, 16 of them in its worst hour. "
+      + "Try keeping it turning, by raising the points that are off.",
+  ]
+  expect report_warnings(tab)
+    == ["For 9 h 21 min the fan is asked for less than its stall speed, and may twitch or hum."]
+}
+
+test "five starts in an hour are counted, and keep the tick" {
+  tab = open_tab("/")
+  tab.click("Silent idle")
+  enter(tab, "Stall speed", "35")
+  enter(tab, "Chip's full power (W)", "75")
+  expect headline(tab) == "The fan doesn't hunt" and has_tick(tab)
+  expect tab.texts(css("#starts")) == ["The fan starts 17 times, 5 of them in its worst hour."]
+  expect report_warnings(tab)
+    == ["For 28 min the fan is asked for less than its stall speed, and may twitch or hum."]
+}
+
+test "the starts are given beside a band too, even if there's only one" {
+  tab = open_tab("/")
+  tab.click("Silent idle")
+  enter(tab, "Room (°C)", "28")
+  expect headline(tab) == "The fan hunts in 1 band"
+  expect tab.has_text(css(".verdict"), "The fan starts 6 times,")
+  enter(tab, "Stall speed", "0")
+  expect tab.texts(css("#starts")) == ["The fan starts once."]
+}
+
+test "a fan that turns from the day's first second has no starts, and nothing to warn of" {
+  tab = open_tab("/")
+  tab.click("Plateaus")
+  expect headline(tab) == "The fan doesn't hunt" and has_tick(tab)
+  expect tab.count(css("#starts")) == 0
+  expect report_warnings(tab) == [] and table_warnings(tab) == []
 }
