@@ -32,10 +32,18 @@ fn expect_an_honest_page(given: Setup) {
   tab = open_with(given)
   day = plain_model.figures(given)
   bands = plain_model.troubles(given).size
-  expect has_tick(tab) == (day.throttled == 0 and bands == 0)
+  (starts, worst_hour) = plain_model.starts(given)
+  expect has_tick(tab) == (day.throttled == 0 and bands == 0 and worst_hour < 6)
   expect headline(tab) == plain_model.headline(given)
   expect tab.count(css(".verdict li")) == bands
   expect tab.is_visible("Widen the gap until it's calm") == (bands > 0)
+
+  report = tab.texts(css(".verdict"))[0]
+  expect report.contains("The fan starts") == (starts > 0)
+  expect report.contains("starts once.") == (starts == 1)
+  expect report.contains("starts {starts.with_commas()} times, {worst_hour.with_commas()} of them")
+    == (starts > 1)
+  expect report.contains("Try keeping it turning") == headline(tab).contains("keeps starting")
 
   var too_hot = List<Text>()
   if day.throttled > 0 {

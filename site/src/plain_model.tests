@@ -65,6 +65,19 @@ pub fn stalled_seconds(given: Setup) -> Int {
   replayed(given).requests.count(asked => 0 < asked < given.curves.stall)
 }
 
+// The day's starts, and the most in one hour of the clock.
+pub fn starts(given: Setup) -> (Int, Int) {
+  var all = 0, this_hour = 0, most = 0, was_stopped = false
+  for second, speed in replayed(given).speeds {
+    if second % 3600 == 0 { this_hour = 0 }
+    if was_stopped and speed != 0 { (all, this_hour) = (all + 1, this_hour + 1) }
+    most = max(most, this_hour)
+    was_stopped = speed == 0
+  }
+
+  (all, most)
+}
+
 fn turning_seconds(speeds: [Int]) -> List<Int> {
   var low = speeds[0], high = speeds[0], turns = List<Int>()
   for second, speed in speeds {
@@ -146,6 +159,7 @@ fn trouble_in(band: Band, swings: [Swing], day: [Load]) -> Trouble {
 pub fn headline(given: Setup) -> Text {
   if figures(given).peak >= 100 { return "The chip overheats" }
   match troubles(given).size {
+    0 if starts(given).1 >= 6 => "The fan keeps starting and stopping"
     0 => "The fan doesn't hunt"
     1 => "The fan hunts in 1 band"
     bands => "The fan hunts in {bands} bands"
