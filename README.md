@@ -24,9 +24,6 @@ Chromium. `stet run --watch` serves it, and `stet release` writes it to site/dis
   one that jumps, and 3,791 on one that has only the rising curve.
 - **Is the point limit for each curve, or for both?** Here it's for each: it limits the table's
   rows, and a row has a point of each curve. If yours counts both together, give half its limit.
-- **Is slow cycling hunting?** Here it isn't. Widen Silent idle at a stall speed of 40 and a limit
-  of 2, and it "doesn't hunt", yet starts 100 times a day. The report counts those reversals. The
-  alternative is to give them bands too, and have the search avoid them.
 - **May calm cost noise?** The search ignores the time spent loud. With a 200 W chip and the compact
   cooler, widening takes it from 3½ hours to 9½. The alternative is to warn, or to refuse.
 - **Must the last minute's edits outlast a browser's crash?** Its storage doesn't promise that.
@@ -40,6 +37,7 @@ The report's headline is the first of these that fits the day, and only the last
 |-|-|
 | a second at 100 °C | The chip overheats |
 | a band | The fan hunts in 2 bands |
+| six or more starts in an hour of the clock | The fan keeps starting and stopping |
 | none of those | The fan doesn't hunt |
 
 Whatever the headline, any bands are listed, and Widen is offered for them.
@@ -50,6 +48,9 @@ Whatever the headline, any bands are listed, and Widen is offered for them.
 - **The line from an entry that's off to the next may cross the stall zone.** The replay takes the
   fan to be stopped there, but a real one may twitch or hum. The report and the table, on paper too,
   say how long it's asked for more than off and less than its stall speed.
+- **Slow cycling makes no band,** and Widen doesn't avoid it. A *start* is a second in which the fan
+  turns, after one in which it was stopped, so the day's first second is never one. The report
+  counts any starts, and when they take the headline, it suggests keeping the fan turning.
 
 ## The rules that it keeps
 
@@ -86,6 +87,7 @@ These are **proved** about a replay, which can't panic, and nor can its report:
   arithmetic is only tested.
 - The peak is the highest reading. The times spent loud, stopped, at 100 °C and asked for less than
   the stall speed count exactly those seconds.
+- The starts are exactly the day's, and the worst hour is the hour of the clock with the most.
 - The headline that's chosen is the first that fits the replayed day.
 - The quick reversals are exactly those that "The model" describes. If the speed goes one way, back,
   and the first way again within a minute, by 5 points or more each time, one is always found.

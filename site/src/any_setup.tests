@@ -81,3 +81,9 @@ test "a calm fan in a hot room, and a few seconds below the stall speed, are bot
   )
   expect_an_honest_page(Setup { curves, machine })
 }
+
+test "a fan that waits for the day's work before it starts is said to start" {
+  var curves = Preset.plateaus.curves(0, 2)
+  curves.move(Handle { side: :rising, index: 0 }, Point { degrees: 20, percent: 0 })
+  expect_an_honest_page(Setup { curves, machine: Machine { watts: 10, cooler: :compact, room: 5 } })
+}

@@ -3,7 +3,10 @@ import ./curves { Percent, hottest }
 import ./heat { Reading }
 import ./hunting { Band, Reversal, band_reversals, hunts_at }
 import ./replay { Trace }
-import ./workload { Day, Load, day_seconds, hour_seconds }
+import ./workload { Day, Load, day_hours, day_seconds, hour_seconds }
+
+// A fan that starts this often in one hour of the clock keeps starting and stopping.
+const restless_starts = 6
 
 // A band in which the fan hunts, and what a typical swing there is like.
 pub data Trouble {
@@ -23,8 +26,19 @@ pub data Report {
   off_seconds: Int,
   throttled_seconds: Int,
   stalled_seconds: Int,
+  // The seconds in which the fan turns, after one in which it was stopped.
+  starts: List<Int>,
+  worst_hour_starts: Int,
   reversals: List<Reversal>,
   troubles: List<Trouble>,
+}
+
+spec fn starts_at(trace: Trace, second: Int) -> Bool {
+  0 < second < trace.speeds.size and trace.speeds[second - 1] == 0 and trace.speeds[second] != 0
+}
+
+spec fn count_in_hour(seconds: [Int], hour: Int) -> Int {
+  seconds.count(second => hour * 3600 <= second < (hour + 1) * 3600)
 }
 
 // The fan is loud at the speed `loud` and above.
@@ -38,6 +52,15 @@ pub fn Report.new(trace: Trace, day: Day, loud: Percent) -> Report {
   claim result.throttled_seconds == trace.degrees.count(degrees => degrees >= hottest)
   claim result.stalled_seconds == trace.stalled_seconds
   claim result.reversals == hunting.quick_reversals(trace)
+
+  claim result.starts == range_list(1, trace.speeds.size).filter(second => starts_at(trace, second))
+  claim every hour in 0..day_hours {
+    count_in_hour(result.starts, hour) <= result.worst_hour_starts
+  }
+
+  claim any hour in 0..day_hours {
+    count_in_hour(result.starts, hour) == result.worst_hour_starts
+  }
 
   spec found = result.troubles
   claim every degrees in 0..=hottest {
@@ -58,23 +81,41 @@ pub fn Report.new(trace: Trace, day: Day, loud: Percent) -> Report {
   prove every band in bands { hunts_at(reversals, band.low) }
   prove every band in bands { reversals.count(it => it.touches(band)) >= band_reversals }
 
+  starts = start_seconds(trace.speeds)
   Report {
     peak: trace.degrees.max() else 0,
     loud_seconds: trace.speeds.count(speed => speed >= loud),
     off_seconds: trace.speeds.count(speed => speed == 0),
     throttled_seconds: trace.degrees.count(degrees => degrees == hottest),
     stalled_seconds: trace.stalled_seconds,
+    worst_hour_starts: most_in_an_hour(starts),
+    starts,
     troubles: bands.map(band => describe(band, reversals, day)),
     reversals,
   }
 }
 
-pub type Headline = overheats | hunts | calm
+fn start_seconds(speeds: [Percent]) -> List<Int> {
+  var found = List<Int>()
+  for second in 1..speeds.size {
+    if speeds[second - 1] == 0 and speeds[second] > 0 { found.push(second) }
+  }
+
+  found
+}
+
+fn most_in_an_hour(seconds: [Int]) -> Int {
+  by_hour = List.filled_by(day_hours, hour => seconds.count(it => it / hour_seconds == hour))
+  by_hour.max() else panic("a day has hours")
+}
+
+pub type Headline = overheats | hunts | restarts | calm
 
 // The worst that can be said of the day.
 pub fn Report.headline(self) -> Headline {
   if @throttled_seconds > 0 { return :overheats }
   if not @troubles.is_empty() { return :hunts }
+  if @worst_hour_starts >= restless_starts { return :restarts }
   :calm
 }
 
@@ -85,9 +126,12 @@ pub proof fn the_headline_is_true_of_the_day(trace: Trace, day: Day, loud: Perce
   spec headline = summary.headline()
   spec overheats = any degrees in trace.degrees { degrees >= 100 }
   spec hunts = any degrees in 0..=hottest { hunts_at(hunting.quick_reversals(trace), degrees) }
+  spec starts = range_list(1, trace.speeds.size).filter(second => starts_at(trace, second))
+  spec restarts = any hour in 0..24 { count_in_hour(starts, hour) >= 6 }
   claim (headline == :overheats) == overheats
   claim (headline == :hunts) == (hunts and not overheats)
-  claim (headline == :calm) == not (overheats or hunts)
+  claim (headline == :restarts) == (restarts and not (overheats or hunts))
+  claim (headline == :calm) == not (overheats or hunts or restarts)
 
   prove if summary.troubles.first() is some(it) { hunts_at(summary.reversals, it.band.low) }
 }

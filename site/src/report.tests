@@ -22,6 +22,30 @@ test "a replay with no seconds has nothing to report" {
   expect report.peak == 0 and report.reversals == [] and report.troubles == []
 }
 
+// The fan turns in just these seconds, and too slowly to be heard reversing.
+fn report_of_blips(seconds: [Int]) -> Report {
+  var samples = held(86_400, 40, 0)
+  for second in seconds { samples[second].speed = 1 }
+  Report(trace_of(samples), usual_day(), 60)
+}
+
+test "the day's first second is never a start, and its last can be" {
+  expect report_of_blips([0, 1, 3, 4, 86_399]).starts == [3, 86_399]
+  expect report_of_blips([1]).starts == [1]
+}
+
+test "six starts take the headline only if they're in one hour of the clock" {
+  expect report_of_blips([3590, 3592, 3594, 3596, 3598, 3600]).headline() == :calm
+  expect report_of_blips([3600, 4000, 5000, 6000, 7000, 7199]).headline() == :restarts
+  expect report_of_blips([82_800, 83_000, 84_000, 85_000, 86_000, 86_399]).headline() == :restarts
+}
+
+test "one second at 100 °C takes the headline" {
+  expect Report(trace_of(held(9, 99, 50)), usual_day(), 60).headline() == :calm
+  expect Report(trace_of(held(9, 99, 50) + held(1, 100, 50)), usual_day(), 60).headline()
+    == :overheats
+}
+
 test "hunting at the sensor's ends, up to the day's last second, makes a band" {
   var samples = held(86_389, 0, 0)
   for i in 0..11 {
@@ -72,6 +96,7 @@ fn expect_the_plain_report(given: Setup) {
   }
 
   expect report.stalled_seconds == plain_model.stalled_seconds(given)
+  expect plain_model.starts(given) == (Int(report.starts.size), report.worst_hour_starts)
   expect report.troubles == plain_model.troubles(given)
   for trouble in report.troubles { expect_a_true_pace(trouble, report.reversals, given.day) }
 }

@@ -1,6 +1,6 @@
 h2 { display: flex; gap: 0.5rem; align-items: center; font-size: 1.35rem }
 h2.overheats { color: var(--destructive) }
-h2.hunts { color: var(--hunting) }
+h2.hunts, h2.restarts { color: var(--hunting) }
 h2.calm { color: var(--calm) }
 
 dl { display: grid; grid-template-columns: 1fr 1fr; gap: 0.5rem; margin: 0 }

@@ -64,6 +64,9 @@ pub view Verdict() {
         :hunts => {
           <Icon name={icons.activity}/>"The fan hunts in {@band_count.with_noun("band", "bands")}"
         }
+        :restarts => {
+          <Icon name={icons.power}/>"The fan keeps starting and stopping"
+        }
         :calm => { <Icon name={icons.check}/>"The fan doesn't hunt" }
       }
     </h2>
@@ -71,6 +74,7 @@ pub view Verdict() {
     <dl>
       for figure in Figure.all { <FigureTile figure={figure}/> }
     </dl>
+    if not @summary.starts.is_empty() { <Starts/> }
     if @band_count > 0 {
       <ul>
         for i, trouble in @summary.troubles key i { <TroubleRow trouble={trouble}/> }
@@ -99,6 +103,22 @@ view FigureTile(figure: Figure) {
       <dd class="hint">"Factory: {figure.read_from(results.factory_summary)}"</dd>
     }
   </div>
+}
+
+view Starts() {
+  live summary = results.summary
+
+  <p id="starts">
+    if @summary.starts.size == 1 {
+      "The fan starts once."
+    } else {
+      "The fan starts {@summary.starts.size.with_commas()} times, "
+      "{@summary.worst_hour_starts.with_commas()} of them in its worst hour."
+    }
+    if @summary.headline() == :restarts {
+      " Try keeping it turning, by raising the points that are off."
+    }
+  </p>
 }
 
 view TroubleRow(trouble: Trouble) {
