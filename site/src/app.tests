@@ -1,6 +1,7 @@
 import test_tabs { css, open_tab }
 import ./plain_model { Figures }
 import ./setup { Setup }
+import ./steps { enter, report_warnings }
 
 with test_tabs
 
@@ -48,6 +49,17 @@ test "the chart keeps its place and size as the report changes" {
   before = tab.bounding_box(css("#curve-plot"))
   tab.click("Silent idle")
   expect tab.bounding_box(css("#curve-plot")) == before
+}
+
+test "the report has room for both warnings, the starts, a band and Widen" {
+  tab = open_tab("/")
+  tab.click("Silent idle")
+  enter(tab, "Room (°C)", "28")
+  enter(tab, "Chip's full power (W)", "200")
+  expect report_warnings(tab).size == 2 and tab.is_visible(css("#starts"))
+  panel = tab.bounding_box(css(".verdict"))
+  widen = tab.bounding_box("Widen the gap until it's calm")
+  expect widen.y + widen.height <= panel.y + panel.height
 }
 
 test "random use never breaks the page" {
