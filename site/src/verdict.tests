@@ -5,7 +5,7 @@ import ./presets
 import ./samples { curves_of, row }
 import ./heat { Machine }
 import ./setup { Setup }
-import ./steps { enter, has_tick, headline, report_warnings, table_rows, table_warnings }
+import ./steps { enter, has_tick, headline, notices, report_warnings, table_rows, table_warnings }
 
 with test_tabs
 
@@ -108,4 +108,26 @@ test "a fan that turns from the day's first second has no starts, and nothing to
   expect headline(tab) == "The fan doesn't hunt" and has_tick(tab)
   expect tab.count(css("#starts")) == 0
   expect report_warnings(tab) == [] and table_warnings(tab) == []
+}
+
+test "Widen warns when its calm costs noise" {
+  tab = open_tab("/")
+  enter(tab, "Chip's full power (W)", "65")
+  tab.click("Widen the gap until it's calm")
+  expect notices(tab, "warning") == [
+    "Widened the gap between the curves to 12 °C. Time spent loud rose from 1 h 7 min to 2 h 56 min.",
+  ]
+  expect notices(tab, "success") == []
+}
+
+test "Widen doesn't warn if the time spent loud reads the same afterward" {
+  // At 110 W it goes from 10,650 to 10,685 seconds.
+  (watts, loud) = each(("45", "None"), ("110", "2 h 58 min"))
+  tab = open_tab("/")
+  enter(tab, "Chip's full power (W)", watts)
+  expect tab.texts(css(".figure"))[1] == loud
+  tab.click("Widen the gap until it's calm")
+  expect tab.texts(css(".figure"))[1] == loud
+  expect notices(tab, "success") == ["Widened the gap between the curves to 12 °C."]
+  expect notices(tab, "warning") == []
 }
