@@ -1,12 +1,14 @@
 // Whatever the setup, the page reassures and warns just as the plain model's day calls for.
 import test_tabs { css }
+import ./calming
 import ./curves { Handle, Percent, Point, PointLimit, Side }
 import ./heat { Machine }
 import ./plain_model
 import ./presets { Preset }
-import ./setup { Setup }
+import ./setup { LoudSpeed, Setup }
 import ./steps { has_tick, headline, notices, open_with, report_warnings, table_warnings }
 import ./words { time_spent }
+import ./workload
 
 with test_tabs
 
@@ -86,4 +88,31 @@ test "a fan that waits for the day's work before it starts is said to start" {
   var curves = Preset.plateaus.curves(0, 2)
   curves.move(Handle { side: :rising, index: 0 }, Point { degrees: 20, percent: 0 })
   expect_an_honest_page(Setup { curves, machine: Machine { watts: 10, cooler: :compact, room: 5 } })
+}
+
+fn expect_an_honest_notice(given: Setup) {
+  // With no band there's no button, and with no gap that works there's no change.
+  gap = calming.calming_gap(given.curves, given.machine, workload.demand(given.day)) else return
+  if gap == 0 { return }
+
+  before = plain_model.figures(given).loud
+  after = plain_model.figures(Setup { ..given, curves: given.curves.widened(gap) }).loud
+  tab = open_with(given)
+  tab.click("Widen the gap until it's calm")
+  widened = "Widened the gap between the curves to {gap} °C."
+  expect tab.count(css("[data-kind]")) == 1
+  if after <= before or time_spent(after) == time_spent(before) {
+    expect notices(tab, "success") == [widened]
+  } else {
+    expect notices(tab, "warning")
+      == ["{widened} Time spent loud rose from {time_spent(before)} to {time_spent(after)}."]
+  }
+}
+
+test "Widen warns just when the time spent loud is seen to rise" (
+  choices: Choices,
+  loud: LoudSpeed,
+) {
+  set_time_limit(120s)
+  expect_an_honest_notice(Setup { ..choices.setup(), loud })
 }
