@@ -24,8 +24,6 @@ Chromium. `stet run --watch` serves it, and `stet release` writes it to site/dis
   one that jumps, and 3,791 on one that has only the rising curve.
 - **Is the point limit for each curve, or for both?** Here it's for each: it limits the table's
   rows, and a row has a point of each curve. If yours counts both together, give half its limit.
-- **May calm cost noise?** The search ignores the time spent loud. With a 200 W chip and the compact
-  cooler, widening takes it from 3½ hours to 9½. The alternative is to warn, or to refuse.
 - **Must the last minute's edits outlast a browser's crash?** Its storage doesn't promise that.
   Stet's `:unsent` area does, but existing saves would have to be moved there.
 
@@ -51,6 +49,8 @@ Whatever the headline, any bands are listed, and Widen is offered for them.
 - **Slow cycling makes no band,** and Widen doesn't avoid it. A *start* is a second in which the fan
   turns, after one in which it was stopped, so the day's first second is never one. The report
   counts any starts, and when they take the headline, it suggests keeping the fan turning.
+- **Calm may cost noise.** Widen takes the narrowest gap that leaves no band. If the time spent
+  loud, as it's shown, goes up, the notice is a warning and gives both times.
 
 ## The rules that it keeps
 

@@ -116,3 +116,8 @@ test "Widen warns just when the time spent loud is seen to rise" (
   set_time_limit(120s)
   expect_an_honest_notice(Setup { ..choices.setup(), loud })
 }
+
+test "Widen warns of a rise from 2 h 59 min to 3 h 0 min" {
+  machine = Machine { watts: 10, room: 5 }
+  expect_an_honest_notice(Setup { curves: Preset.factory.curves(0, 2), machine, loud: 26 })
+}

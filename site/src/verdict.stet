@@ -35,8 +35,19 @@ fn calm() {
     return
   }
 
+  // It's the settled curves that are widened, so a drag's preview mustn't count as "before".
+  editor.cancel_drag()
+  before = results.summary.loud_seconds
   if not editor.change(it => it.curves = it.curves.widened(gap)) { return }
-  toasts.show("Widened the gap between the curves to {gap} °C.", kind: :success)
+  after = results.summary.loud_seconds
+
+  notice = "Widened the gap between the curves to {gap} °C."
+  (from, to) = (words.time_spent(before), words.time_spent(after))
+  if after > before and to != from {
+    toasts.show("{notice} Time spent loud rose from {from} to {to}.", kind: :warning)
+  } else {
+    toasts.show(notice, kind: :success)
+  }
 }
 
 fn watch(trouble: Trouble) {

@@ -5,15 +5,20 @@ import ./presets
 import ./samples { curves_of, row }
 import ./heat { Machine }
 import ./setup { Setup }
-import ./steps { enter, has_tick, headline, notices, report_warnings, table_rows, table_warnings }
+import ./steps {
+  aim, enter, has_tick, headline, notices, report_warnings, table_rows, table_warnings,
+}
 
 with test_tabs
+
+const factory_widened =
+  "Widened the gap between the curves to 12 °C. Time spent loud rose from 2 h 57 min to 2 h 58 min."
 
 test "widening the gap ends the hunting, and moves only the falling curve" {
   tab = open_tab("/")
   tab.click("Widen the gap until it's calm")
   expect tab.is_visible("The fan doesn't hunt") and tab.count(css(".band")) == 0
-  expect tab.is_visible("Widened the gap between the curves to 12 °C.")
+  expect tab.is_visible(factory_widened)
   expect table_rows(tab)
     == ["1 30 25 20 25", "2 40 28 28 28", "3 54 54 42 54", "4 70 58 58 58", "5 85 100 73 100"]
 }
@@ -130,4 +135,14 @@ test "Widen doesn't warn if the time spent loud reads the same afterward" {
   expect tab.texts(css(".figure"))[1] == loud
   expect notices(tab, "success") == ["Widened the gap between the curves to 12 °C."]
   expect notices(tab, "warning") == []
+}
+
+test "Widen in the middle of a drag compares with the curves from before the drag" {
+  tab = open_tab("/")
+  aim(tab, 54.0, 54.0)
+  tab.pointer_down()
+  aim(tab, 54.0, 90.0)
+  expect tab.texts(css(".figure"))[1] != "2 h 57 min"
+  tab.press_in("Widen the gap until it's calm", "enter")
+  expect notices(tab, "warning") == [factory_widened]
 }
