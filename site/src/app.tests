@@ -44,6 +44,13 @@ test "the page fits a phone" {
   expect table.x + table.width <= 360.0
 }
 
+test "both of the factory's bands keep their labels on a phone" {
+  tab = open_tab("/")
+  tab.resize(390, 800)
+  expect tab.bounding_boxes(css(".band span")).size == 2
+  expect tab.texts(css(".band span")) == ["38–55 °C", "69–82 °C"]
+}
+
 test "the chart keeps its place and size as the report changes" {
   tab = open_tab("/")
   before = tab.bounding_box(css("#curve-plot"))
