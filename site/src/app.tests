@@ -51,6 +51,19 @@ test "both of the factory's bands keep their labels on a phone" {
   expect tab.texts(css(".band span")) == ["38–55 °C", "69–82 °C"]
 }
 
+test "at any width of window, each band's label shows, and stays within its band" {
+  set_time_limit(120s)
+  tab = open_tab("/")
+  for width in 280..=1280 by 40 {
+    tab.resize(width, 800)
+    (bands, labels) = (tab.bounding_boxes(css(".band")), tab.bounding_boxes(css(".band span")))
+    expect bands.size == 2 and labels.size == 2
+    for i, band in bands {
+      expect band.x <= labels[i].x and labels[i].x + labels[i].width <= band.x + band.width
+    }
+  }
+}
+
 test "the chart keeps its place and size as the report changes" {
   tab = open_tab("/")
   before = tab.bounding_box(css("#curve-plot"))
