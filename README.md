@@ -136,6 +136,8 @@ reversals, and the median time from one to the next.
 - A point put in the stall zone goes to off or to the stall speed, whichever is nearer, and a single
   step goes right across, as does a typed speed that's one away. A higher stall speed lifts slow
   entries, and leaves those that are off. Lowering it again doesn't bring them back, but Undo does.
+- A band's label on the chart wraps to fit. A band too thin for one number is named only in the
+  report.
 - A lower limit removes the rows that bend the curves least. Undo brings them back.
 - The setup is saved in the browser and shared by its tabs. A reload, or a change in another tab,
   clears Undo. A tab that missed a change shows it in place of its own next edit, and says so.

@@ -24,6 +24,7 @@
   position: absolute;
   inset-block: 0;
   container-type: inline-size;
+  padding-top: 0.4rem;
   border-top: 3px solid var(--hunting);
   background: linear-gradient(
     color-mix(in srgb, var(--hunting) 20%, transparent),
@@ -32,9 +33,9 @@
   color: var(--hunting);
   font-weight: 600;
   text-align: center;
-  white-space: nowrap;
 }
 
-@container (max-width: 3.4rem) {
+/* A label wraps to fit its band, unless there's no room for even one number. */
+@container (max-width: 1.3rem) {
   .band span { display: none }
 }
