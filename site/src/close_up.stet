@@ -31,9 +31,9 @@ pub view CloseUp() {
     <div class="plot">
       <Lines/>
       for height in [0, 50, 100] {
-        <span class="y-label" style.bottom="{height}%">
-          "{@axis.low + (@axis.high - @axis.low) * height / 100}"
-        </span>
+        level = @axis.low + (@axis.high - @axis.low) * height / 100
+        <span class="y-label heat" style.bottom="{height}%">"{level} °C"</span>
+        <span class="y-label speed" style.bottom="{height}%">"{level}%"</span>
       }
       for x in 0..window_seconds by 60 {
         <span class="x-label" style.left="{F64(x) * 100.0 / F64(window_seconds)}%">

@@ -53,7 +53,8 @@ test "the readout, the close-up and the mark on the curves show the same second"
   expect tab.texts(css(".close-up .x-label")) == ["20:00", "20:01", "20:02"]
   shown = trace.speeds[72_000..72_180]
   expect shown.all(level => level >= 63) and shown.any(level => level > 87)
-  expect tab.texts(css(".close-up .y-label")) == ["60", "80", "100"]
+  expect tab.texts(css(".close-up .y-label.heat")) == ["60 °C", "80 °C", "100 °C"]
+  expect tab.texts(css(".close-up .y-label.speed")) == ["60%", "80%", "100%"]
   expect tab.attribute(css(".close-up .plot > svg"), "viewBox") == "0 0 180 40"
   expect tab.attribute(css(".close-up .playhead"), "x1") == "60"
   expect tab.attribute(css("polyline.speed"), "points")?.contains(" 60,{100 - speed} ") == true
