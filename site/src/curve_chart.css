@@ -36,6 +36,8 @@
 }
 
 /* A label wraps to fit its band, unless there's no room for even one number. */
-@container (max-width: 1.3rem) {
+.band span { display: inline-block; margin-inline: 0.2rem }
+
+@container (max-width: 1.7rem) {
   .band span { display: none }
 }
