@@ -57,7 +57,7 @@ h2 { font-size: 1.05rem }
 .hint { color: var(--muted-foreground); font-size: 0.8rem }
 
 label.inline { display: flex; gap: 0.4rem; align-items: center; white-space: nowrap }
-label.inline + label.inline { margin-left: 0.4rem }
+label.inline:has(+ label.inline) { margin-right: 0.4rem }
 label.inline input { width: 4.1rem; min-width: 0; padding-inline: 0.5rem }
 
 .swatch { display: inline-block; width: 1.1rem; border-top: 3px solid var(--tone) }

@@ -59,8 +59,8 @@ pub view ControllerTable() {
     <data_table.Table table={@table} label="Points" cards={false}/>
     <p class="hint">
       "For a controller that draws straight lines between points, speeds up by the rising curve "
-      "and slows down by the falling one. The heat model is a rough one, so watch your real "
-      "temperatures after you enter this."
+      "and slows down by the falling one. The point limit counts rows, so it's for each curve. "
+      "The heat model is a rough one, so watch your real temperatures after you enter this."
     </p>
   </section>
 }

@@ -43,11 +43,13 @@ view Limits() {
       "Point limit"
       <input
         type="number"
+        aria-label="Point limit"
         min={fewest_points}
         max={most_points}
         value={editor.curves.limit}
         on.change={editor.set_limit(value)}
       />
+      "for each curve"
     </label>
   </div>
 }

@@ -26,6 +26,12 @@ test "a lower limit trims the table, and then no point can be added" {
   expect tab.is_visible("3 of 3 points. Every entry is off, or at least 20%.")
 }
 
+test "the limit's field and the table both say that it's for each curve" {
+  tab = open_tab("/")
+  expect tab.texts(css("label")).has("Point limit for each curve")
+  expect tab.has_text(css("#controller-table"), "counts rows, so it's for each curve.")
+}
+
 test "an entry that isn't a whole number in range changes nothing" {
   tab = open_tab("/")
   for field in ["Stall speed", "Point limit", "Point's temperature", "Point's speed"] {
