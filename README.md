@@ -16,16 +16,14 @@ It's written in Stet, whose pages are experimental. It has no server, and has on
 Chromium. `stet run --watch` serves it, and `stet release` writes it to site/dist. To check it, run
 `stet prove --thorough` and `stet test --thorough --scripts`.
 
-## Open questions about the brief
+## Its limits
 
-- **Which controller?** The page assumes one that takes both curves, reads whole degrees, and draws
-  straight lines between points. One that has a single curve, or jumps between points, won't
-  behave as the replay does. The factory's curves, once widened, have 4 quick reversals here, 109 on
-  one that jumps, and 3,791 on one that has only the rising curve.
-- **Is the point limit for each curve, or for both?** Here it's for each: it limits the table's
-  rows, and a row has a point of each curve. If yours counts both together, give half its limit.
-- **Must the last minute's edits outlast a browser's crash?** Its storage doesn't promise that.
-  Stet's `:unsent` area does, but existing saves would have to be moved there.
+- **The controller takes both curves,** reads whole degrees, and draws straight lines between
+  points. No other kind is modelled. The factory's curves, once widened, have 4 quick reversals
+  here, 109 on one that jumps between points, and 3,791 on one that has only the rising curve.
+- **The point limit counts rows,** so it's for each curve. If your controller counts both curves
+  together, give half its limit.
+- **A browser that crashes may lose the last minute's edits.**
 
 ## What it warns of
 
@@ -98,15 +96,16 @@ These are **proved** about a replay, which can't panic, and nor can its report:
   If it finds none, no gap up to 25 °C works. That's for one width along the whole curve: moving
   points by hand may still calm the fan.
 
-It's also **proved** that each write to the clipboard and each download comes after a check, which
-shows a warning if the report that it's given has a second at 100 °C. That it's given this table's
-report, the warning's words and the warning on paper are only tested.
+It's also **proved**, in Stet's experimental model of a page, that each copy and download comes
+after a check, which shows a warning if the report that it's given has a second at 100 °C. That
+it's given this table's report, the warning's words and the warning on paper are only tested.
 
 The proofs stop at those functions. The rest is **only tested**: what the page passes to them, all
-that it draws and does, the workloads, a calm report's count of all reversals, and the values of the
-thresholds (5 points, 60 seconds, ten reversals and 25 °C). A second, plain model checks the figures
-and the bands for whole days, on generated curves, computers and hours. Tests check which speed the
-sound is given, but not how it sounds.
+that it draws and does (the tick and Widen's notice too), the workloads, the count of reversals at
+any pace, and the values of four thresholds (5 points, 60 seconds, ten reversals and 25 °C). A
+second, plain model checks the figures, the starts and the bands for whole days, on generated
+curves, computers and hours. It also checks the page's headline, tick, warnings and notices, on
+generated curves and computers. Tests check which speed the sound is given, but not how it sounds.
 
 A saved setup and a preset are **checked at run time** against the table's rules, as they're loaded.
 
@@ -122,10 +121,10 @@ down, and the page warns of it. The same day always has the same bursts of work.
 
 The fan *reverses* when its speed turns back by 5 percentage points or more, and that's *quick* if
 it's within 60 seconds of the last turn. So a fan that starts and stops every few minutes isn't
-said to hunt, though a calm report counts those reversals. The day's first rise counts as its first turn. A
-reversal *sweeps* the degrees between two readings: those at which the fan first reached the two
-ends of its swing. A band's "about 11% every 7 s" is the median size of its busiest load's quick
-reversals, and the median time from one to the next.
+said to hunt, though a report with no band counts those reversals. The day's first rise counts as
+its first turn. A reversal *sweeps* the degrees between two readings: those at which the fan first
+reached the two ends of its swing. A band's "about 11% every 7 s" is the median size of its busiest
+load's quick reversals, and the median time from one to the next.
 
 ## Other things you'd notice
 
