@@ -1,14 +1,15 @@
 // Whatever the setup, the page reassures and warns just as the plain model's day calls for.
 import test_tabs { css }
 import ./calming
-import ./curves { Handle, Percent, Point, PointLimit, Side }
+import ./curves { Degrees, Handle, Percent, Point, PointLimit, Side }
 import ./heat { Machine }
 import ./plain_model
 import ./presets { Preset }
+import ./samples { curves_of, row }
 import ./setup { LoudSpeed, Setup }
 import ./steps { has_tick, headline, notices, open_with, report_warnings, table_warnings }
 import ./words { time_spent }
-import ./workload
+import ./workload { Load }
 
 with test_tabs
 
@@ -88,6 +89,17 @@ test "a fan that waits for the day's work before it starts is said to start" {
   var curves = Preset.plateaus.curves(0, 2)
   curves.move(Handle { side: :rising, index: 0 }, Point { degrees: 20, percent: 0 })
   expect_an_honest_page(Setup { curves, machine: Machine { watts: 10, cooler: :compact, room: 5 } })
+}
+
+test "the longest table, with thousands of starts, is reported in full" {
+  rows = List.filled_by(20, i => {
+    point: (Degrees, Percent) = (27 + i, if i < 19 { 0 } else { 100 })
+    row(point, point)
+  })
+
+  given = Setup { curves: curves_of(rows), day: List.filled(24, Load.office) }
+  expect plain_model.starts(given).0 > 2000
+  expect_an_honest_page(given)
 }
 
 fn expect_an_honest_notice(given: Setup) {
