@@ -13,7 +13,11 @@ pub fn hunts(curves: Curves, machine: Machine, demand: [Percent]) -> Bool {
   claim result == any degrees in 0..=hottest { hunting.hunts_at(found, degrees) }
 
   reversals = hunting.quick_reversals(replay.run(curves, machine, demand))
-  not hunting.bands(hunting.count_by_degree(reversals)).is_empty()
+  bands = hunting.bands(hunting.count_by_degree(reversals))
+
+  // If there's a band, its coolest degree is one at which the fan hunts.
+  prove if bands.first() is some(band) { hunting.hunts_at(reversals, band.low) }
+  not bands.is_empty()
 }
 
 // So a gap that the search calls calm leaves no band in the report.
