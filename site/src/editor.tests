@@ -44,7 +44,7 @@ test "two tabs share one setup, and neither undoes the other's work" {
   (first, second) = (open_tab("/"), open_tab("/"))
   enter(first, "Stall speed", "22")
   enter(second, "Point limit", "6")
-  expect first.is_visible("5 of 6 points. Every speed is off, or at least 22%.")
+  expect first.is_visible("5 of 6 points. Every entry is off, or at least 22%.")
   expect first.is_disabled("Undo")
 }
 
