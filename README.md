@@ -10,7 +10,8 @@ reversing, and prints a table for the controller.
    them. **Widen the gap until it's calm** looks for a falling curve for you.
 3. Read the peak temperature, the time spent loud and the pink bands. **Play** or **Listen** to any
    moment, press an hour to change its load, and describe your computer at the bottom.
-4. Copy, download or print the table.
+4. Or give a **temperature ceiling**, and **Find a quiet table** looks for both curves.
+5. Copy, download or print the table.
 
 It's written in Stet, whose pages are experimental. It has no server, and has only been tried in
 Chromium. `stet run --watch` serves it, and `stet release` writes it to site/dist. To check it, run
@@ -27,11 +28,15 @@ Chromium. `stet run --watch` serves it, and `stet release` writes it to site/dis
 
 ## What it warns of
 
+The ceiling is a whole number from 60 to 95 °C. It starts at 90, also in a setup that was saved
+without one. The chart marks it, and changing it moves no point.
+
 The report's headline is the first of these that fits the day, and only the last has a green tick.
 
 | The day has | Headline |
 |-|-|
 | a second at 100 °C | The chip overheats |
+| a reading above the ceiling | The chip goes above your ceiling |
 | a band | The fan hunts in 2 bands |
 | six or more starts in an hour of the clock | The fan keeps starting and stopping |
 | none of those | The fan doesn't hunt |
@@ -41,6 +46,7 @@ Whatever the headline, any bands are listed, and Widen is offered for them.
 - **A table may overheat,** and no edit is refused for that. Even a lower point limit can raise the
   peak. The report and the table say "Too hot", on paper too. Copy and Download give that warning as
   a notice, and the CSV itself holds only the table.
+- **A table may go above the ceiling.** All the same places say for how long, unless it's "Too hot".
 - **The line from an entry that's off to the next may cross the stall zone.** The replay takes the
   fan to be stopped there, but a real one may twitch or hum. The report and the table, on paper too,
   say how long it's asked for more than off and less than its stall speed.
@@ -48,7 +54,36 @@ Whatever the headline, any bands are listed, and Widen is offered for them.
   turns, after one in which it was stopped, so the day's first second is never one. The report
   counts any starts, and when they take the headline, it suggests keeping the fan turning.
 - **Calm may cost noise.** Widen takes the narrowest gap that leaves no band. If the time spent
-  loud, as it's shown, goes up, the notice is a warning and gives both times.
+  loud, as it's shown, goes up, the notice is a warning and gives both times. It's also a warning
+  if the result has no tick, and then it ends with the headline.
+
+## Finding a quiet table
+
+Find tries only tables of one shape, so **others may be quieter**. Each has a resting speed, a busy
+speed that's no lower, and these rising points, for a ceiling of C:
+
+| °C | Speed | Left out at a point limit of |
+|-|-|-|
+| C − 15 | resting | 2, where resting equals busy |
+| C − 5 | busy | 2 or 3 |
+| C | busy | |
+| C + 5 | 100%, for a worse day | |
+
+The falling points have the same speeds, and are all 10, all 15 or all 20 °C cooler. A speed is off,
+the stall speed, a multiple of 5 or one less than the loud speed, and never in the stall zone.
+
+A table *passes* if, with your computer and day, it earns the tick and never asks for a speed
+between off and the stall speed. The winner is the passing table with the lowest busy speed, then
+the lowest resting speed, then the narrowest gap.
+
+- If none passes, nothing changes, and a warning gives the day's peak with the fan always at 100%.
+- If your table passes too, and neither its fastest nor its exact average speed over the day is
+  higher than the winner's, nothing changes.
+- Otherwise the winner replaces both curves, as one step of Undo. Its notice warns of more time
+  spent loud, as Widen's does.
+
+One search runs at a time, and the page stays usable. Cancel ends it with no result. So does
+beginning a drag, or any change to the setup, even by Undo or from another tab.
 
 ## The rules that it keeps
 
