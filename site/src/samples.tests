@@ -22,5 +22,9 @@ pub fn three_rows() -> Curves {
 }
 
 pub fn trace_of(samples: [Sample]) -> Trace {
-  Trace { degrees: samples.map(it => it.degrees), speeds: samples.map(it => it.speed), stalled_seconds: 0 }
+  Trace {
+    degrees: samples.map(it => it.degrees),
+    speeds: samples.map(it => it.speed),
+    stalled_seconds: 0,
+  }
 }
