@@ -109,6 +109,7 @@ test "no edit replaces a save that its tab hasn't shown" {
     ("Point's temperature", "45"),
     ("Point's speed", "12"),
     ("Room (°C)", "25"),
+    ("Temperature ceiling (°C)", "85"),
   )
   if entry.is_empty() { tab.click(control) } else { enter(tab, control, entry) }
   expect tab.stored(:local, "setup") == newer

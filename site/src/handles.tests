@@ -130,6 +130,7 @@ test "an entry in any field and then a drag are two edits, with or without Enter
     ("Chip's full power (W)", "65"),
     ("Room (°C)", "28"),
     ("Fan is loud from (%)", "45"),
+    ("Temperature ceiling (°C)", "80"),
   ]
   expect tab.count(css("input[type=number]")) == entries.size
   for (field, entry) in entries {

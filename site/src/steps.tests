@@ -54,6 +54,8 @@ pub fn enter(tab: BrowserTab, field: Str, entry: Str) {
   tab.press("enter")
 }
 
+pub const ceiling_field = "Temperature ceiling (°C)"
+
 // Unlike `focus`, this passes through every control on the way, as a keyboard has to.
 pub fn tab_to(tab: BrowserTab, target: Str) {
   for _ in 0..80 {

@@ -2,6 +2,7 @@
 import icons { Icon }
 import widgets/toasts
 import ./calming
+import ./ceiling_bar { CeilingBar }
 import ./editor
 import ./hunting
 import ./player
@@ -63,6 +64,8 @@ pub view Verdict() {
   live band_count = @summary.troubles.size
 
   <section class="panel verdict" aria-label="Report">
+    // This comes first, so that it stays under the pointer as the warnings come and go.
+    <CeilingBar/>
     if editor.is_save_unreadable {
       <p class="alert warning" role="alert">
         "Your saved setup couldn't be read, so this is the factory's. "
