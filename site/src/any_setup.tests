@@ -6,7 +6,7 @@ import ./heat { Machine }
 import ./plain_model
 import ./presets { Preset }
 import ./samples { curves_of, row }
-import ./setup { LoudSpeed, Setup }
+import ./setup { Ceiling, LoudSpeed, Setup }
 import ./steps { has_tick, headline, notices, open_with, report_warnings, table_warnings }
 import ./words { time_spent }
 import ./workload { Load }
@@ -20,6 +20,7 @@ data Choices {
   limit: PointLimit,
   moved: (Side, u8, Point)?,
   machine: Machine,
+  ceiling: Ceiling,
 }
 
 fn Choices.setup(self) -> Setup {
@@ -28,7 +29,7 @@ fn Choices.setup(self) -> Setup {
     curves.move(Handle { side, index: Int(index) % curves.rows.size }, wanted)
   }
 
-  Setup { curves, machine: @machine }
+  Setup { curves, machine: @machine, ceiling: @ceiling }
 }
 
 fn expect_an_honest_page(given: Setup) {
@@ -36,7 +37,7 @@ fn expect_an_honest_page(given: Setup) {
   day = plain_model.figures(given)
   bands = plain_model.troubles(given).size
   (starts, worst_hour) = plain_model.starts(given)
-  expect has_tick(tab) == (day.throttled == 0 and bands == 0 and worst_hour < 6)
+  expect has_tick(tab) == (day.peak <= given.ceiling and bands == 0 and worst_hour < 6)
   expect headline(tab) == plain_model.headline(given)
   expect tab.count(css(".verdict li")) == bands
   expect tab.is_visible("Widen the gap until it's calm") == (bands > 0)
@@ -54,6 +55,9 @@ fn expect_an_honest_page(given: Setup) {
       "Too hot: the chip sits at 100 °C and slows itself down for {time_spent(day.throttled)}. "
         + "It needs more cooling."
     )
+  } else if day.peak > given.ceiling {
+    above = time_spent(plain_model.seconds_above_ceiling(given))
+    too_hot.push("For {above} the chip is above your ceiling of {given.ceiling} °C.")
   }
 
   var warnings = copy too_hot

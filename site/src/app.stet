@@ -9,7 +9,7 @@ import ./replay_panel { ReplayPanel }
 import ./verdict { Verdict }
 import ./warnings
 
-// Nothing is copied or downloaded without the check for overheating.
+// Nothing is copied or downloaded without the check for overheating and for the ceiling.
 claim before Clipboard.write(_) { warnings.warn_if_too_hot called }
 claim before Files.download(_) { warnings.warn_if_too_hot called }
 

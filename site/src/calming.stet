@@ -1,6 +1,6 @@
 // Searches for a falling curve that stops the hunting.
 import ./curves { Curves, Percent, hottest }
-import ./heat { Machine }
+import ./heat { Machine, Reading }
 import ./hunting
 import ./replay
 import ./report { Report }
@@ -26,9 +26,10 @@ pub proof fn the_search_and_the_report_agree(
   machine: Machine,
   day: Day,
   loud: Percent,
+  ceiling: Reading,
 ) {
   spec demand = workload.demand(day)
-  spec summary = Report(replay.run(curves, machine, demand), day, loud)
+  spec summary = Report(replay.run(curves, machine, demand), day, loud, ceiling)
   claim hunts(curves, machine, demand) == (summary.troubles.size > 0)
 }
 

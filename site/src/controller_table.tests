@@ -1,5 +1,7 @@
 import test_tabs { css, open_tab }
-import ./steps { enter, has_tick, headline, notices, report_warnings, table_warnings }
+import ./steps {
+  ceiling_field, enter, has_tick, headline, notices, report_warnings, table_warnings,
+}
 
 with test_tabs
 
@@ -78,6 +80,25 @@ test "a table that overheats warns of it on screen, on paper, and as it's copied
   expect report_warnings(tab) == [] and table_warnings(tab) == []
 }
 
+test "a table above the ceiling warns of it on screen, on paper, and as it's copied or downloaded" {
+  above: List<Text> = ["For 29 min the chip is above your ceiling of 85 °C."]
+  tab = open_tab("/")
+  tab.click("Plateaus")
+  tab.click("Copy")
+  csv = tab.copied()
+  enter(tab, ceiling_field, "85")
+  expect headline(tab) == "The chip goes above your ceiling" and not has_tick(tab)
+  expect report_warnings(tab) == above and table_warnings(tab) == above
+  tab.set_printing(true)
+  expect tab.is_visible(above[0]) and not tab.is_visible(css(".verdict"))
+  tab.set_printing(false)
+
+  tab.press_in("Copy", "enter")
+  expect notices(tab, "warning") == above and tab.copied() == csv
+  tab.press_in("Download", "enter")
+  expect notices(tab, "warning") == above + above and csv == tab.downloads()[0].text()
+}
+
 test "a table whose lines ask for less than the stall speed says for how long" {
   twitching: List<Text> = [
     "For 12 h 12 min the fan is asked for less than its stall speed, and may twitch or hum.",
@@ -85,6 +106,7 @@ test "a table whose lines ask for less than the stall speed says for how long" {
   tab = open_tab("/")
   tab.click("Silent idle")
   enter(tab, "Room (°C)", "28")
+  enter(tab, ceiling_field, "95")
   expect headline(tab) == "The fan hunts in 1 band"
   expect report_warnings(tab) == twitching and table_warnings(tab) == twitching
   tab.set_printing(true)

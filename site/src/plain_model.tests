@@ -61,6 +61,10 @@ pub fn figures(given: Setup) -> Figures {
   }
 }
 
+pub fn seconds_above_ceiling(given: Setup) -> Int {
+  replayed(given).readings.count(degrees => degrees > given.ceiling)
+}
+
 pub fn stalled_seconds(given: Setup) -> Int {
   replayed(given).requests.count(asked => 0 < asked < given.curves.stall)
 }
@@ -157,7 +161,9 @@ fn trouble_in(band: Band, swings: [Swing], day: [Load]) -> Trouble {
 }
 
 pub fn headline(given: Setup) -> Text {
-  if figures(given).peak >= 100 { return "The chip overheats" }
+  peak = figures(given).peak
+  if peak >= 100 { return "The chip overheats" }
+  if peak > given.ceiling { return "The chip goes above your ceiling" }
   match troubles(given).size {
     0 if starts(given).1 >= 6 => "The fan keeps starting and stopping"
     0 => "The fan doesn't hunt"

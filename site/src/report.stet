@@ -25,6 +25,8 @@ pub data Report {
   loud_seconds: Int,
   off_seconds: Int,
   throttled_seconds: Int,
+  ceiling: Reading,
+  above_ceiling_seconds: Int,
   stalled_seconds: Int,
   // The seconds in which the fan turns, after one in which it was stopped.
   starts: List<Int>,
@@ -42,7 +44,7 @@ spec fn count_in_hour(seconds: [Int], hour: Int) -> Int {
 }
 
 // The fan is loud at the speed `loud` and above.
-pub fn Report.new(trace: Trace, day: Day, loud: Percent) -> Report {
+pub fn Report.new(trace: Trace, day: Day, loud: Percent, ceiling: Reading) -> Report {
   require trace.speeds.size <= day_seconds
   claim never panics
   claim every degrees in trace.degrees { degrees <= result.peak }
@@ -50,6 +52,8 @@ pub fn Report.new(trace: Trace, day: Day, loud: Percent) -> Report {
   claim result.loud_seconds == trace.speeds.count(speed => speed >= loud)
   claim result.off_seconds == trace.speeds.count_of(0)
   claim result.throttled_seconds == trace.degrees.count(degrees => degrees >= hottest)
+  claim result.ceiling == ceiling
+  claim result.above_ceiling_seconds == trace.degrees.count(degrees => degrees > ceiling)
   claim result.stalled_seconds == trace.stalled_seconds
   claim result.reversals == hunting.quick_reversals(trace)
 
@@ -87,6 +91,8 @@ pub fn Report.new(trace: Trace, day: Day, loud: Percent) -> Report {
     loud_seconds: trace.speeds.count(speed => speed >= loud),
     off_seconds: trace.speeds.count(speed => speed == 0),
     throttled_seconds: trace.degrees.count(degrees => degrees == hottest),
+    ceiling,
+    above_ceiling_seconds: trace.degrees.count(degrees => degrees > ceiling),
     stalled_seconds: trace.stalled_seconds,
     worst_hour_starts: most_in_an_hour(starts),
     starts,
@@ -109,29 +115,37 @@ fn most_in_an_hour(seconds: [Int]) -> Int {
   by_hour.max() else panic("a day has hours")
 }
 
-pub type Headline = overheats | hunts | restarts | calm
+pub type Headline = overheats | above_ceiling | hunts | restarts | calm
 
 // The worst that can be said of the day.
 pub fn Report.headline(self) -> Headline {
   if @throttled_seconds > 0 { return :overheats }
+  if @above_ceiling_seconds > 0 { return :above_ceiling }
   if not @troubles.is_empty() { return :hunts }
   if @worst_hour_starts >= restless_starts { return :restarts }
   :calm
 }
 
-pub proof fn the_headline_is_true_of_the_day(trace: Trace, day: Day, loud: Percent) {
+pub proof fn the_headline_is_true_of_the_day(
+  trace: Trace,
+  day: Day,
+  loud: Percent,
+  ceiling: Reading,
+) {
   require trace.speeds.size <= day_seconds
 
-  spec summary = Report(trace, day, loud)
+  spec summary = Report(trace, day, loud, ceiling)
   spec headline = summary.headline()
   spec overheats = any degrees in trace.degrees { degrees >= 100 }
+  spec goes_above = any degrees in trace.degrees { degrees > ceiling }
   spec hunts = any degrees in 0..=hottest { hunts_at(hunting.quick_reversals(trace), degrees) }
   spec starts = range_list(1, trace.speeds.size).filter(second => starts_at(trace, second))
   spec restarts = any hour in 0..24 { count_in_hour(starts, hour) >= 6 }
   claim (headline == :overheats) == overheats
-  claim (headline == :hunts) == (hunts and not overheats)
-  claim (headline == :restarts) == (restarts and not (overheats or hunts))
-  claim (headline == :calm) == not (overheats or hunts or restarts)
+  claim (headline == :above_ceiling) == (goes_above and not overheats)
+  claim (headline == :hunts) == (hunts and not (overheats or goes_above))
+  claim (headline == :restarts) == (restarts and not (overheats or goes_above or hunts))
+  claim (headline == :calm) == not (overheats or goes_above or hunts or restarts)
 
   prove if summary.troubles.first() is some(it) { hunts_at(summary.reversals, it.band.low) }
 }

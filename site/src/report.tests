@@ -3,7 +3,7 @@ import ./heat { Machine }
 import ./plain_model { Figures }
 import ./presets { Preset }
 import ./samples { trace_of }
-import ./setup { LoudSpeed, Setup }
+import ./setup { Ceiling, LoudSpeed, Setup }
 import ./workload { usual_day }
 
 fn held(seconds: Size, degrees: Reading, speed: Percent) -> List<replay.Sample> {
@@ -12,13 +12,13 @@ fn held(seconds: Size, degrees: Reading, speed: Percent) -> List<replay.Sample> 
 
 test "the peak and the times are added up over every second" {
   samples = held(7, 30, 0) + held(100, 70, 59) + held(20, 100, 60) + held(3, 99, 100)
-  report = Report(trace_of(samples), usual_day(), 60)
+  report = Report(trace_of(samples), usual_day(), 60, 90)
   expect report is Report { peak: 100, loud_seconds: 23, off_seconds: 7, throttled_seconds: 20, .. }
   expect report.troubles == []
 }
 
 test "a replay with no seconds has nothing to report" {
-  report = Report(trace_of([]), usual_day(), 60)
+  report = Report(trace_of([]), usual_day(), 60, 90)
   expect report.peak == 0 and report.reversals == [] and report.troubles == []
 }
 
@@ -26,7 +26,7 @@ test "a replay with no seconds has nothing to report" {
 fn report_of_blips(seconds: [Int]) -> Report {
   var samples = held(86_400, 40, 0)
   for second in seconds { samples[second].speed = 1 }
-  Report(trace_of(samples), usual_day(), 60)
+  Report(trace_of(samples), usual_day(), 60, 90)
 }
 
 test "the day's first second is never a start, and its last can be" {
@@ -41,9 +41,15 @@ test "six starts take the headline only if they're in one hour of the clock" {
 }
 
 test "one second at 100 °C takes the headline" {
-  expect Report(trace_of(held(9, 99, 50)), usual_day(), 60).headline() == :calm
-  expect Report(trace_of(held(9, 99, 50) + held(1, 100, 50)), usual_day(), 60).headline()
+  expect Report(trace_of(held(9, 99, 50)), usual_day(), 60, 90).headline() == :above_ceiling
+  expect Report(trace_of(held(9, 99, 50) + held(1, 100, 50)), usual_day(), 60, 90).headline()
     == :overheats
+}
+
+test "one second above the ceiling takes the headline, and any time at it doesn't" {
+  expect Report(trace_of(held(9, 75, 50)), usual_day(), 60, 75).headline() == :calm
+  expect Report(trace_of(held(9, 75, 50) + held(1, 76, 50)), usual_day(), 60, 75).headline()
+    == :above_ceiling
 }
 
 test "hunting at the sensor's ends, up to the day's last second, makes a band" {
@@ -52,7 +58,7 @@ test "hunting at the sensor's ends, up to the day's last second, makes a band" {
     samples += if i % 2 == 0 { held(1, 100, 100) } else { held(1, 0, 0) }
   }
 
-  troubles = Report(trace_of(samples), usual_day(), 60).troubles
+  troubles = Report(trace_of(samples), usual_day(), 60, 90).troubles
   expect troubles.map(it => (it.band, it.reversals)) == [(Band { low: 0, high: 100 }, 10)]
 }
 
@@ -64,7 +70,7 @@ test "two spells of hunting are told apart, each with its own load" {
   for _ in 0..8 { samples += held(9, 75, 90) + held(9, 70, 60) }
 
   [idle, gaming] =
-    Report(trace_of(samples), day, 60).troubles else panic("there should be two bands")
+    Report(trace_of(samples), day, 60, 90).troubles else panic("there should be two bands")
   expect idle == Trouble {
     band: Band { low: 40, high: 44 },
     reversals: 10,
@@ -86,7 +92,7 @@ test "two spells of hunting are told apart, each with its own load" {
 
 fn expect_the_plain_report(given: Setup) {
   trace = replay.run(given.curves, given.machine, workload.demand(given.day))
-  report = Report(trace, given.day, given.loud)
+  report = Report(trace, given.day, given.loud, given.ceiling)
   expect plain_model.figures(given) == Figures {
     peak: report.peak,
     loud: report.loud_seconds,
@@ -95,6 +101,7 @@ fn expect_the_plain_report(given: Setup) {
     reversals: report.reversals.size,
   }
 
+  expect report.above_ceiling_seconds == plain_model.seconds_above_ceiling(given)
   expect report.stalled_seconds == plain_model.stalled_seconds(given)
   expect plain_model.starts(given) == (Int(report.starts.size), report.worst_hour_starts)
   expect report.troubles == plain_model.troubles(given)
@@ -127,16 +134,18 @@ test "any curves, computer and day agree with the plain model" (
   machine: Machine,
   loads: List<Load>,
   loud: LoudSpeed,
+  ceiling: Ceiling,
 ) {
   set_time_limit(120s)
   var curves = Preset.factory.curves(stall, 8), day = usual_day()
   for (side, index, wanted) in moves { curves.move(Handle { side, index: index % 5 }, wanted) }
   for i, load in loads { day[i % 24] = load }
-  expect_the_plain_report(Setup { curves, machine, day, loud })
+  expect_the_plain_report(Setup { curves, machine, day, loud, ceiling })
 }
 
 test "a brief surge every hundred seconds is said to come that often" {
   var samples = List<replay.Sample>()
   for _ in 0..12 { samples += held(98, 32, 25) + held(2, 36, 50) }
-  expect Report(trace_of(samples), usual_day(), 60).troubles.map(it => it.swing_seconds) == [100]
+  expect Report(trace_of(samples), usual_day(), 60, 90).troubles.map(it => it.swing_seconds)
+    == [100]
 }

@@ -1,5 +1,5 @@
 h2 { display: flex; gap: 0.5rem; align-items: center; font-size: 1.35rem }
-h2.overheats { color: var(--destructive) }
+h2.overheats, h2.above_ceiling { color: var(--destructive) }
 h2.hunts, h2.restarts { color: var(--hunting) }
 h2.calm { color: var(--calm) }
 

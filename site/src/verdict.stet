@@ -75,6 +75,9 @@ pub view Verdict() {
     <h2 class={@headline.name} aria-live="polite">
       match @headline {
         :overheats => { <Icon name={icons.flame}/>"The chip overheats" }
+        :above_ceiling => {
+          <Icon name={icons.thermometer}/>"The chip goes above your ceiling"
+        }
         :hunts => {
           <Icon name={icons.activity}/>"The fan hunts in {@band_count.with_noun("band", "bands")}"
         }

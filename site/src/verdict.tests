@@ -6,7 +6,8 @@ import ./samples { curves_of, row }
 import ./heat { Machine }
 import ./setup { Setup }
 import ./steps {
-  aim, enter, has_tick, headline, notices, report_warnings, table_rows, table_warnings,
+  aim, ceiling_field, enter, has_tick, headline, notices, report_warnings, table_rows,
+  table_warnings,
 }
 
 with test_tabs
@@ -70,6 +71,16 @@ test "overheating takes the headline from a band, which is still listed, with Wi
   expect tab.is_enabled("Widen the gap until it's calm")
 }
 
+test "a peak one degree above the ceiling loses the tick, and one at the ceiling keeps it" {
+  tab = open_tab("/")
+  tab.click("Plateaus")
+  enter(tab, ceiling_field, "88")
+  expect report_warnings(tab) == ["For 56 s the chip is above your ceiling of 88 °C."]
+  expect not has_tick(tab)
+  enter(tab, ceiling_field, "89")
+  expect report_warnings(tab) == [] and has_tick(tab)
+}
+
 test "a fan that starts a hundred times a day gets no tick" {
   tab = open_tab("/")
   tab.click("Silent idle")
@@ -101,6 +112,7 @@ test "the starts are given beside a band too, even if there's only one" {
   tab = open_tab("/")
   tab.click("Silent idle")
   enter(tab, "Room (°C)", "28")
+  enter(tab, ceiling_field, "95")
   expect headline(tab) == "The fan hunts in 1 band"
   expect tab.has_text(css(".verdict"), "The fan starts 6 times,")
   enter(tab, "Stall speed", "0")
