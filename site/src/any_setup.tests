@@ -112,20 +112,27 @@ fn expect_an_honest_notice(given: Setup) {
   if gap == 0 { return }
 
   before = plain_model.figures(given).loud
-  after = plain_model.figures(Setup { ..given, curves: given.curves.widened(gap) }).loud
+  wider = Setup { ..given, curves: given.curves.widened(gap) }
+  after = plain_model.figures(wider).loud
+  var expected = "Widened the gap between the curves to {gap} °C.", kind = "success"
+  if after > before and time_spent(after) != time_spent(before) {
+    from = if before == 0 { "none" } else { time_spent(before) }
+    expected += " Time spent loud rose from {from} to {time_spent(after)}."
+    kind = "warning"
+  }
+
+  verdict = plain_model.headline(wider)
+  if verdict != "The fan doesn't hunt" {
+    expected += " {verdict}."
+    kind = "warning"
+  }
+
   tab = open_with(given)
   tab.click("Widen the gap until it's calm")
-  widened = "Widened the gap between the curves to {gap} °C."
-  expect tab.count(css("[data-kind]")) == 1
-  if after <= before or time_spent(after) == time_spent(before) {
-    expect notices(tab, "success") == [widened]
-  } else {
-    expect notices(tab, "warning")
-      == ["{widened} Time spent loud rose from {time_spent(before)} to {time_spent(after)}."]
-  }
+  expect tab.count(css("[data-kind]")) == 1 and notices(tab, kind) == [expected]
 }
 
-test "Widen warns just when the time spent loud is seen to rise" (
+test "Widen warns just when the time spent loud is seen to rise, or there's no tick" (
   choices: Choices,
   loud: LoudSpeed,
 ) {

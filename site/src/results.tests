@@ -48,8 +48,8 @@ test "the bands that are listed are the plain model's" {
 
 test "the page widens to the first gap that the plain model finds calm" {
   // These two computers need different gaps.
-  given =
-    each(night_owl(), Setup { ..night_owl(), machine: Machine { watts: 250, cooler: :compact } })
+  furnace = Setup { ..night_owl(), machine: Machine { watts: 250, cooler: :compact } }
+  (given, ending) = each((night_owl(), ""), (furnace, " The chip overheats."))
   var gap: Size = 0
   while plain_model.troubles(Setup { ..given, curves: given.curves.widened(gap) }).size > 0 {
     gap += 1
@@ -58,7 +58,7 @@ test "the page widens to the first gap that the plain model finds calm" {
 
   tab = open_with(given)
   tab.click("Widen the gap until it's calm")
-  expect tab.is_visible("Widened the gap between the curves to {gap} °C.")
+  expect tab.is_visible("Widened the gap between the curves to {gap} °C.{ending}")
   expect tab.count(css(".band")) == 0
   expect headline(tab) == plain_model.headline(Setup { ..given, curves: given.curves.widened(gap) })
 }

@@ -8,7 +8,7 @@ import ./hunting
 import ./player
 import ./report { Report, Trouble }
 import ./results
-import ./warnings { Warnings }
+import ./warnings { Warnings, announce_table }
 import ./words
 
 table Figure | label: Str {
@@ -38,17 +38,9 @@ fn calm() {
 
   // It's the settled curves that are widened, so a drag's preview mustn't count as "before".
   editor.cancel_drag()
-  before = results.summary.loud_seconds
+  loud_before = results.summary.loud_seconds
   if not editor.change(it => it.curves = it.curves.widened(gap)) { return }
-  after = results.summary.loud_seconds
-
-  notice = "Widened the gap between the curves to {gap} °C."
-  (from, to) = (words.time_spent(before), words.time_spent(after))
-  if after > before and to != from {
-    toasts.show("{notice} Time spent loud rose from {from} to {to}.", kind: :warning)
-  } else {
-    toasts.show(notice, kind: :success)
-  }
+  announce_table("Widened the gap between the curves to {gap} °C.", loud_before, results.summary)
 }
 
 fn watch(trouble: Trouble) {
@@ -74,18 +66,13 @@ pub view Verdict() {
     }
     <h2 class={@headline.name} aria-live="polite">
       match @headline {
-        :overheats => { <Icon name={icons.flame}/>"The chip overheats" }
-        :above_ceiling => {
-          <Icon name={icons.thermometer}/>"The chip goes above your ceiling"
-        }
-        :hunts => {
-          <Icon name={icons.activity}/>"The fan hunts in {@band_count.with_noun("band", "bands")}"
-        }
-        :restarts => {
-          <Icon name={icons.power}/>"The fan keeps starting and stopping"
-        }
-        :calm => { <Icon name={icons.check}/>"The fan doesn't hunt" }
+        :overheats => <Icon name={icons.flame}/>
+        :above_ceiling => <Icon name={icons.thermometer}/>
+        :hunts => <Icon name={icons.activity}/>
+        :restarts => <Icon name={icons.power}/>
+        :calm => <Icon name={icons.check}/>
       }
+      {words.headline(@summary)}
     </h2>
     <Warnings/>
     <dl>

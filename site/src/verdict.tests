@@ -158,3 +158,25 @@ test "Widen in the middle of a drag compares with the curves from before the dra
   tab.press_in("Widen the gap until it's calm", "enter")
   expect notices(tab, "warning") == [factory_widened]
 }
+
+test "Widen warns if its result is above the ceiling, under which the bands were listed" {
+  tab = open_tab("/")
+  enter(tab, "Chip's full power (W)", "45")
+  enter(tab, ceiling_field, "65")
+  expect headline(tab) == "The chip goes above your ceiling" and tab.count(css(".verdict li")) > 0
+  tab.click("Widen the gap until it's calm")
+  expect notices(tab, "warning")
+    == ["Widened the gap between the curves to 12 °C. The chip goes above your ceiling."]
+}
+
+test "Widen's notice gives the noise first, and ends with the headline" {
+  // At 50 W it goes from 170 to 660 seconds.
+  tab = open_tab("/")
+  enter(tab, "Chip's full power (W)", "50")
+  enter(tab, ceiling_field, "65")
+  tab.click("Widen the gap until it's calm")
+  expect notices(tab, "warning") == [
+    "Widened the gap between the curves to 12 °C. Time spent loud rose from 3 min to 11 min. "
+      + "The chip goes above your ceiling.",
+  ]
+}

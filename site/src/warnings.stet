@@ -24,6 +24,20 @@ pub fn warn_if_too_hot(summary: Report) {
   if heat_warning(summary) is some(warning) { toasts.show(warning, kind: :warning) }
 }
 
+// Tells of a table that the page chose, and owns up to any more noise or a missing tick.
+pub fn announce_table(notice: Str, loud_seconds_before: Int, summary: Report) {
+  claim if summary.headline() != :calm { toasts.show(kind: :warning) called }
+
+  var drawbacks = ""
+  (from, to) = (words.time_spent(loud_seconds_before), words.time_spent(summary.loud_seconds))
+  if summary.loud_seconds > loud_seconds_before and to != from {
+    drawbacks += " Time spent loud rose from {from.lower_ascii()} to {to}."
+  }
+
+  if summary.headline() != :calm { drawbacks += " {words.headline(summary)}." }
+  toasts.show("{notice}{drawbacks}", kind: if drawbacks.is_empty() { :success } else { :warning })
+}
+
 pub view Warnings() {
   live summary = results.summary
 
