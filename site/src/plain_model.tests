@@ -1,8 +1,10 @@
 // A second working of the day's figures and bands, from README.md's description. It shares only the
 // workload and some types with the page, so keep it apart from the code that it checks.
-import ./curves { Point }
+import ./curves { Degrees, Percent, Point }
 import ./hunting { Band }
+import ./quieting { Outcome, Plan }
 import ./report { Trouble }
+import ./samples { curves_of, row }
 import ./setup { Setup }
 import ./workload { Load }
 
@@ -28,13 +30,15 @@ fn speed_on(points: [Point], degrees: Int) -> Int {
 // Each second's reading, what the controller then asked for, and how fast the fan turned.
 data Replayed { readings: List<Int>, requests: List<Int>, speeds: List<Int> }
 
-fn replayed(given: Setup) -> Replayed {
+fn replayed(given: Setup) -> Replayed { replayed_on(given, workload.demand(given.day)) }
+
+fn replayed_on(given: Setup, demand: [Percent]) -> Replayed {
   rising = given.curves.rows.map(row => row.rising)
   falling = given.curves.rows.map(row => row.falling)
   (room, cooler) = (F64(given.machine.room), given.machine.cooler)
   var chip = room, sink = room, asked = 0
   var readings = List<Int>(), requests = List<Int>(), speeds = List<Int>()
-  for power in workload.demand(given.day) {
+  for power in demand {
     degrees = chip.round().to_int() else panic("the chip's temperature is a number")
     asked = min(max(asked, speed_on(rising, degrees)), speed_on(falling, degrees))
     speed = if asked >= given.curves.stall { asked } else { 0 }
@@ -70,9 +74,11 @@ pub fn stalled_seconds(given: Setup) -> Int {
 }
 
 // The day's starts, and the most in one hour of the clock.
-pub fn starts(given: Setup) -> (Int, Int) {
+pub fn starts(given: Setup) -> (Int, Int) { starts_in(replayed(given)) }
+
+fn starts_in(day: Replayed) -> (Int, Int) {
   var all = 0, this_hour = 0, most = 0, was_stopped = false
-  for second, speed in replayed(given).speeds {
+  for second, speed in day.speeds {
     if second % 3600 == 0 { this_hour = 0 }
     if was_stopped and speed != 0 { (all, this_hour) = (all + 1, this_hour + 1) }
     most = max(most, this_hour)
@@ -123,14 +129,15 @@ fn quick_swings(readings: [Int], speeds: [Int]) -> List<Swing> {
   quick
 }
 
-pub fn troubles(given: Setup) -> List<Trouble> {
-  Replayed { readings, speeds, .. } = replayed(given)
-  swings = quick_swings(readings, speeds)
+pub fn troubles(given: Setup) -> List<Trouble> { troubles_in(replayed(given), given.day) }
+
+fn troubles_in(day: Replayed, loads: [Load]) -> List<Trouble> {
+  swings = quick_swings(day.readings, day.speeds)
   var found = List<Trouble>(), low = 0
   for degrees in 0..=101 {
     if swings.count(it => it.coolest <= degrees <= it.hottest) >= 10 { continue }
     if low < degrees {
-      found.push(trouble_in(Band { low, high: degrees - 1 }, swings, given.day))
+      found.push(trouble_in(Band { low, high: degrees - 1 }, swings, loads))
     }
 
     low = degrees + 1
@@ -170,4 +177,54 @@ pub fn headline(given: Setup) -> Text {
     1 => "The fan hunts in 1 band"
     bands => "The fan hunts in {bands} bands"
   }
+}
+
+fn passes(given: Setup, demand: [Percent]) -> Bool {
+  day = replayed_on(given, demand)
+  day.readings.all(degrees => degrees <= given.ceiling)
+    and day.requests == day.speeds
+    and starts_in(day).1 < 6
+    and troubles_in(day, given.day).is_empty()
+}
+
+fn with_plan(given: Setup, plan: Plan) -> Setup {
+  c = given.ceiling
+  var points: List<(Degrees, Percent)> =
+    [(c - 15, plan.resting), (c - 5, plan.busy), (c, plan.busy), (c + 5, 100)]
+  if given.curves.limit == 3 { points.remove_range(1, 2) }
+  if given.curves.limit == 2 { points.remove_range(0, 2) }
+  var curves = curves_of(points.map(it => row(it, (it.0 - plan.gap, it.1))))
+  curves.set_stall(given.curves.stall)
+  Setup { ..given, curves }
+}
+
+pub fn search(given: Setup, demand: [Percent]) -> Outcome {
+  var speeds: List<Percent> = [given.curves.stall, given.loud - 1]
+  for fives in 0..=20 { speeds.push(fives * 5) }
+  speeds.retain(speed => not (0 < speed < given.curves.stall))
+
+  var plans = List<Plan>()
+  for gap in [10, 15, 20] {
+    for resting in speeds {
+      for busy in speeds { plans.push(Plan { resting, busy, gap }) }
+    }
+  }
+
+  plans.retain(it => it.resting == it.busy or (it.resting < it.busy and given.curves.limit > 2))
+  plans.sort_by(it => (it.busy, it.resting, it.gap))
+  best = plans.first_where(it => passes(with_plan(given, it), demand)) else {
+    flat_out = curves_of([row((20, 100), (20, 100)), row((99, 100), (99, 100))])
+    peak = replayed_on(Setup { ..given, curves: flat_out }, demand).readings.max()
+    return :none_passes(peak else panic("a day isn't empty"))
+  }
+
+  (own, rival) = (noise(given, demand), noise(with_plan(given, best), demand))
+  if passes(given, demand) and own.0 <= rival.0 and own.1 <= rival.1 { return :already_as_quiet }
+  :found(best)
+}
+
+// The fastest speed, and the average.
+fn noise(given: Setup, demand: [Percent]) -> (Int, F64) {
+  speeds = replayed_on(given, demand).speeds
+  (speeds.max() else panic("a day isn't empty"), F64(speeds.sum()) / F64(speeds.size))
 }
