@@ -1,17 +1,30 @@
-// The owner's temperature ceiling.
+// The owner's temperature ceiling, and the search for a quiet table that stays under it.
 import ./editor
+import ./finder
 
 pub view CeilingBar() {
-  <div class="bar">
-    <label class="inline">
-      "Temperature ceiling (°C)"
-      <input
-        type="number"
-        min="60"
-        max="95"
-        value={editor.current.ceiling}
-        on.change={editor.change(it => it.ceiling = value)}
-      />
-    </label>
+  <div class="ceiling-bar">
+    <div class="bar">
+      <label class="inline">
+        "Temperature ceiling (°C)"
+        <input
+          type="number"
+          min="60"
+          max="95"
+          value={editor.current.ceiling}
+          on.change={editor.change(it => it.ceiling = value)}
+        />
+      </label>
+      <button on.click={finder.start()}>"Find a quiet table"</button>
+    </div>
+    // This takes the focus when Cancel goes.
+    <div id="search-status" role="status" tabindex="-1">
+      if finder.is_searching {
+        <p class="bar">
+          <span class="row"><span class="spinner"></span>"Searching for a quiet table…"</span>
+          <button class="small" on.click={finder.cancel()}>"Cancel"</button>
+        </p>
+      }
+    </div>
   </div>
 }

@@ -14,6 +14,9 @@ var drag: Drag? = none
 var picked = Handle { side: :falling, index: 2 }
 var history = undo.History<Setup>.new()
 
+// This goes up whenever the setup changes, in any tab, or a drag begins.
+pub var revision = 0
+
 live saved = storage.slot("setup", Setup {}, on.outside_change: forget_edits())
 
 pub live current = @saved.value
@@ -45,6 +48,7 @@ pub fn change(make_change: fn(edit Setup)) -> ignorable Bool {
 
 // A tab that was frozen may not have heard of another's save, and mustn't write over it.
 fn save(next: Setup) -> ignorable Bool {
+  @revision += 1
   shown = copy @current
   is_saved = @saved.change(newest => {
     if newest != shown { return false }
@@ -76,6 +80,7 @@ pub fn step_forward() {
 fn forget_edits() {
   cancel_drag()
   @history.clear()
+  @revision += 1
 }
 
 pub fn select(handle: Handle) { @picked = handle }
@@ -103,6 +108,7 @@ pub fn set_speed(handle: Handle, typed: Percent) {
 
 pub fn begin_drag(handle: Handle) {
   select(handle)
+  @revision += 1
   @drag = Drag { handle, wanted: @current.curves.point(handle) }
 }
 

@@ -27,7 +27,7 @@ li small { display: block; color: var(--muted-foreground) }
 /* The report changes during a drag. If that set the row's height, the chart beside it would
    stretch under the pointer. */
 @media screen and (width > 62rem) {
-  .verdict { contain: size; min-height: 39rem; overflow-y: auto }
+  .verdict { contain: size; min-height: 40rem; overflow-y: auto }
 }
 
 .primary { flex: none; margin-top: auto }
