@@ -1,6 +1,12 @@
+import json
 import test_tabs { BrowserTab, becomes_true, css, open_tab, wait }
+import ./heat { Machine }
+import ./plain_model
+import ./presets { Preset }
+import ./workload { Load }
 import ./steps {
-  aim, ceiling_field, enter, factory_rows, has_tick, headline, notices, report_warnings, table_rows,
+  aim, ceiling_field, enter, factory_rows, has_tick, headline, notices, open_with, report_warnings,
+  table_rows,
 }
 
 with test_tabs
@@ -130,4 +136,136 @@ test "a change to the room, in this tab or another, ends the search for good" {
   expect notice_count(tab) == 0
   wait(1h)
   expect table_rows(tab) == factory_rows and table_rows(other) == factory_rows
+}
+
+test "any other change to the setup ends the search, even if it's undone at once" {
+  set_time_limit(120s)
+
+  // With two rows there are few tables, so each search is cheap.
+  tab = open_with(Setup { curves: Preset.factory.curves(20, 2) })
+  for button in ["02:00, Idle", "03:00, Idle", "Undo"] { tab.click(button) }
+  edits = [
+    ("Redo", ""),
+    ("Undo", ""),
+    ("Plateaus", ""),
+    ("Widen the gap until it's calm", ""),
+    ("04:00, Idle", ""),
+    ("Stall speed", "21"),
+    ("Point's temperature", "70"),
+    ("Fan is loud from (%)", "45"),
+    (ceiling_field, "85"),
+  ]
+  for (control, entry) in edits {
+    tab.click(find_button)
+    expect says_searching(tab)
+    if entry.is_empty() { tab.click(control) } else { enter(tab, control, entry) }
+    expect not says_searching(tab)
+    tab.click(if control == "Undo" { "Redo" } else { "Undo" })
+    wait(1s)
+    expect table_rows(tab) == ["1 30 25 28 25", "2 85 100 83 100"]
+  }
+}
+
+test "beginning a drag ends the search, even if the drag is dropped" {
+  set_time_limit(120s)
+  tab = open_tab("/")
+  tab.click(find_button)
+  aim(tab, 54.0, 54.0)
+  expect says_searching(tab)
+  tab.pointer_down()
+  expect not says_searching(tab)
+  tab.press("escape")
+  tab.pointer_up()
+  wait(1s)
+  expect table_rows(tab) == factory_rows and notice_count(tab) == 0
+}
+
+test "Find in the middle of a drag drops it, so that letting go can't spoil the table" {
+  set_time_limit(120s)
+  tab = open_tab("/")
+  aim(tab, 54.0, 54.0)
+  tab.pointer_down()
+  aim(tab, 54.0, 30.0)
+  tab.press_in(find_button, "enter")
+  expect table_rows(tab) == factory_rows
+  tab.pointer_up()
+  wait(1s)
+  expect notices(tab, "success") == [first_find] and has_tick(tab)
+}
+
+test "a search goes on through a second Find, and through all that leaves the setup alone" {
+  set_time_limit(120s)
+  tab = open_tab("/")
+  for button in [find_button, find_button, "Factory", "Rising", "Play", "Download"] {
+    tab.click(button)
+    expect says_searching(tab)
+  }
+
+  wait(1s)
+  expect notices(tab, "success") == [first_find] and notice_count(tab) == 1
+}
+
+test "if two tabs search at once, the first table that goes in ends the other search" {
+  set_time_limit(120s)
+  (first, second) = (open_tab("/"), open_tab("/"))
+  first.click(find_button)
+  wait(5ms)
+  second.click(find_button)
+  expect says_searching(first) and says_searching(second)
+  wait(1s)
+  expect notices(first, "success") == [first_find] and notice_count(second) == 0
+  expect table_rows(second) == table_rows(first)
+}
+
+test "a winner doesn't replace a save that its tab hasn't heard of" {
+  set_time_limit(120s)
+  tab = open_tab("/")
+  tab.click(find_button)
+  newer = json.encode(Setup { machine: Machine { room: 30 } })
+  tab.store(:local, "setup", newer, is_heard: false)
+  wait(1s)
+  expect tab.stored(:local, "setup") == newer and table_rows(tab) == factory_rows
+  expect tab.is_visible("Another tab had changed the setup. Here it is, so try that again.")
+  expect notice_count(tab) == 1
+}
+
+test "the page searches with the owner's own fan, computer and day" {
+  set_time_limit(120s)
+  given = Setup {
+    curves: Preset.plateaus.curves(33, 2),
+    machine: Machine { watts: 150, cooler: :twin_tower, room: 18 },
+    day: List.filled_by(24, hour => if hour < 3 { Load.office } else { Load.idle }),
+    loud: 65,
+    ceiling: 60,
+  }
+
+  :found(plan) = plain_model.search(given, workload.demand(given.day)) else panic("it finds one")
+  tab = open_with(given)
+  find(tab)
+  expect notices(tab, "success")
+    == ["Found a quiet table: {plan.busy}% at rest, {plan.busy}% when busy."]
+}
+
+test "a rise in the time spent loud is given as from none" {
+  set_time_limit(120s)
+  tab = open_tab("/")
+  tab.press_in("Falling point 5", "enter")
+  enter(tab, "Point's speed", "50")
+  enter(tab, ceiling_field, "85")
+  find(tab)
+  expect notices(tab, "warning") == [
+    "Found a quiet table: 20% at rest, 70% when busy. Time spent loud rose from none to 2 h 58 min.",
+  ]
+}
+
+test "Find stays under the pointer when a new ceiling brings a warning, or a search begins" {
+  set_time_limit(120s)
+  tab = open_tab("/")
+  tab.resize(each(1280, 390), 1400)
+  before = tab.bounding_box(find_button)
+  enter(tab, ceiling_field, "81")
+  expect report_warnings(tab).size == 1 and tab.bounding_box(find_button) == before
+  enter(tab, ceiling_field, "95")
+  tab.click(find_button)
+  expect says_searching(tab) and tab.bounding_box(find_button) == before
 }
