@@ -6,10 +6,11 @@ with test_tabs
 test "the ceiling starts at 90, is marked on the chart, and moves no point" {
   tab = open_tab("/")
   expect tab.value(ceiling_field) == "90" and tab.is_visible("Ceiling 90 °C")
-  for ceiling in ["60", "95"] {
-    enter(tab, ceiling_field, ceiling)
+  for ceiling in [60, 95] {
+    enter(tab, ceiling_field, "{ceiling}")
     expect tab.is_visible("Ceiling {ceiling} °C") and table_rows(tab) == factory_rows
-    for end in ["x1", "x2"] { expect tab.attribute(css(".ceiling-line"), end) == ceiling }
+    (plot, line) = (tab.bounding_box(css("#curve-plot")), tab.bounding_box(css(".ceiling")))
+    expect (20.0 + (line.x - plot.x) / plot.width * 80.0 - F64(ceiling)).abs() < 0.1
   }
 }
 

@@ -8,8 +8,9 @@
 .now { stroke-width: 9 }
 .now-label { color: var(--calm); font-weight: 600; translate: calc(-100% - 5px) -3px }
 .loud-label { left: 0.5rem }
-.ceiling-line { stroke: var(--heat); stroke-width: 1.5; stroke-dasharray: 4 4 }
-.ceiling-label { top: 52%; color: var(--heat); font-weight: 600; writing-mode: vertical-rl }
+
+.ceiling { position: absolute; inset-block: 0; border-left: 1px dashed; color: var(--heat); font-weight: 600 }
+.ceiling span { position: absolute; top: 52%; white-space: nowrap; writing-mode: vertical-rl }
 
 .stall {
   position: absolute;

@@ -22,15 +22,15 @@ fn corners(side: Side) -> List<Text> {
 pub view CurveChart() {
   <div id="curve-plot" class="plot">
     for i, trouble in results.summary.troubles key i { <HuntingBand band={trouble.band}/> }
+    <div class="ceiling" style.left="{across(F64(editor.current.ceiling))}%">
+      <span>"Ceiling {editor.current.ceiling} °C"</span>
+    </div>
     <div class="stall" style.height="{editor.curves.stall}%">
       if editor.curves.stall >= 6 { <span>"Won't turn below {editor.curves.stall}%"</span> }
     </div>
     <Drawing/>
     <span class="loud-label" style.top="{100 - editor.current.loud}%">
       "Loud from {editor.current.loud}%"
-    </span>
-    <span class="ceiling-label" style.left="{across(F64(editor.current.ceiling))}%">
-      "Ceiling {editor.current.ceiling} °C"
     </span>
     for degrees in coolest..=hottest by 10 {
       <span class="x-label" style.left="{across(F64(degrees))}%">"{degrees}°"</span>
@@ -51,7 +51,6 @@ pub view CurveChart() {
 
 view Drawing() {
   live loud_y = 100 - editor.current.loud
-  live ceiling = editor.current.ceiling
 
   <svg
     viewBox="{coolest} 0 {span} 100"
@@ -64,7 +63,6 @@ view Drawing() {
       <line class="grid-line" x1={coolest} x2={hottest} y1={y} y2={y}/>
     }
     <line class="loud-line" x1={coolest} x2={hottest} y1={@loud_y} y2={@loud_y}/>
-    <line class="ceiling-line" x1={@ceiling} x2={@ceiling} y1="0" y2="100"/>
     <polygon class="gap" points={(corners(:rising) + corners(:falling).reversed()).join(" ")}/>
     <polyline class="curve falling" points={corners(:falling).join(" ")}/>
     <polyline class="curve rising" points={corners(:rising).join(" ")}/>
