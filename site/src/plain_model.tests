@@ -189,8 +189,12 @@ fn passes(given: Setup, demand: [Percent]) -> Bool {
 
 fn with_plan(given: Setup, plan: Plan) -> Setup {
   c = given.ceiling
-  var points: List<(Degrees, Percent)> =
-    [(c - 15, plan.resting), (c - 5, plan.busy), (c, plan.busy), (c + 5, 100)]
+  var points: List<(Degrees, Percent)> = [
+    (c - 15, plan.resting),
+    (c - 5, plan.busy),
+    (c, plan.busy),
+    (c + 5, 100),
+  ]
   if given.curves.limit == 3 { points.remove_range(1, 2) }
   if given.curves.limit == 2 { points.remove_range(0, 2) }
   var curves = curves_of(points.map(it => row(it, (it.0 - plan.gap, it.1))))
