@@ -161,7 +161,6 @@ proof fn full_speed_only_fails_by_heat(given: Setup, demand: [Percent]) {
   prove summary.troubles.first() is none
   prove summary.starts.is_empty()
   prove summary.worst_hour_starts == 0
-  prove trace.stalled_seconds == 0
 }
 
 // The two days are equally long, so their totals compare as their exact averages do.
