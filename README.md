@@ -83,7 +83,9 @@ the lowest resting speed, then the narrowest gap.
   spent loud, as Widen's does.
 
 One search runs at a time, and the page stays usable. Cancel ends it with no result. So does
-beginning a drag, or any change to the setup, even by Undo or from another tab.
+beginning a drag, or any change to the setup, even by Undo or from another tab. Find does nothing
+while a search is running, and during a drag it drops the drag. The longest search replays about 800
+days, which takes a few seconds. It runs in a worker, and the page says so if that can't be loaded.
 
 ## The rules that it keeps
 
@@ -118,8 +120,8 @@ These are **proved** about a replay, which can't panic, and nor can its report:
   second's reading, or else held. The fan is stopped just when that's below its stall speed.
 - Each reading is the heat model's, after the work and the fan speeds so far. The model's own
   arithmetic is only tested.
-- The peak is the highest reading. The times spent loud, stopped, at 100 °C and asked for less than
-  the stall speed count exactly those seconds.
+- The peak is the highest reading. The times spent loud, stopped, at 100 °C, above the ceiling and
+  asked for less than the stall speed count exactly those seconds.
 - The starts are exactly the day's, and the worst hour is the hour of the clock with the most.
 - The headline that's chosen is the first that fits the replayed day.
 - The quick reversals are exactly those that "The model" describes. If the speed goes one way, back,
@@ -127,22 +129,35 @@ These are **proved** about a replay, which can't panic, and nor can its report:
 - The bands cover exactly the degrees that ten or more quick reversals swept over. Each gives the
   number that touched it, a load that had the most of them, and the moment of one. Its typical swing
   ("about 11% every 7 s") is only tested.
-- The gap that the search finds leaves no band in the report, and every narrower one leaves some.
+- The gap that Widen finds leaves no band in the report, and every narrower one leaves some.
   If it finds none, no gap up to 25 °C works. That's for one width along the whole curve: moving
   points by hand may still calm the fan.
 
+These are **proved** about Find, for the setup that it's given:
+
+- Each table that it tries has the points described above, and keeps the stall speed and the limit.
+- The winner passes, and no table that's to be tried both passes and ranks before it. The speeds on
+  offer are exactly those described. How they're paired, and the three gaps, are only tested.
+- It keeps your table just when there's a winner, and yours passes and is as quiet. No reading is
+  above the ceiling, either with a table that it finds or with one that it calls as quiet.
+- It gives up just when no table passes. The peak that it then gives is that of a fan that's always
+  at 100%, and is above the ceiling.
+
 It's also **proved**, in Stet's experimental model of a page, that each copy and download comes
-after a check, which shows a warning if the report that it's given has a second at 100 °C. That
-it's given this table's report, the warning's words and the warning on paper are only tested.
+after a check, which shows a warning if the report that it's given has a second at 100 °C or above
+the ceiling. That it's given this table's report, the warning's words and the warning on paper are
+only tested.
 
 The proofs stop at those functions. The rest is **only tested**: what the page passes to them, all
-that it draws and does (the tick and Widen's notice too), the workloads, the count of reversals at
-any pace, and the values of four thresholds (5 points, 60 seconds, ten reversals and 25 °C). A
-second, plain model checks the figures, the starts and the bands for whole days, on generated
-curves, computers and hours. It also checks the page's headline, tick, warnings and notices, on
-generated curves and computers. Tests check which speed the sound is given, but not how it sounds.
+that it draws and does (the tick, the notices and what ends a search too), the workloads, the count
+of reversals at any pace, and the values of four thresholds (5 points, 60 seconds, ten reversals and
+25 °C). A second, plain model checks the figures, the starts and the bands for whole days, on
+generated curves, computers and hours. It also checks the page's headline, tick and warnings, and
+Widen's notice, on generated curves, computers and ceilings, and Find's answer on ten minutes of
+work. Tests check which speed the sound is given, but not how it sounds.
 
 A saved setup and a preset are **checked at run time** against the table's rules, as they're loaded.
+So is that the setup on screen is the one that was searched, before Find acts on its answer.
 
 ## The model
 
@@ -185,8 +200,8 @@ It's all in site/src.
 | | |
 |-|-|
 | Rules | curves, controller, printout, presets, setup |
-| The replay | workload, heat, replay, hunting, report, calming, timeline, words |
-| State | editor, results, player |
+| The replay | workload, heat, replay, hunting, report, calming, quieting, timeline, words |
+| State | editor, results, finder, player |
 | Views | app, and the rest |
 
 It uses Stet's look, icons, toasts, shortcuts, extra/undo and extra/data_table. It leaves out
