@@ -33,6 +33,15 @@ test "a quieter table is replaced if it doesn't pass" {
   expect search_the_day(Setup { curves }) == :found(Plan { resting: 20, busy: 55, gap: 10 })
 }
 
+test "the widest gap wins where the narrower ones don't pass" {
+  set_time_limit(120s)
+  machine = Machine { watts: 107, cooler: :compact, room: 5 }
+  given = Setup { curves: Preset.factory.curves(0, 3), machine, ceiling: 73 }
+  outcome = search_the_day(given)
+  expect outcome is :found(Plan { gap: 20, .. })
+  expect outcome == plain_model.search(given, workload.demand(given.day))
+}
+
 // A few minutes of gaming and then of office work, so that hundreds of tables are quick to try.
 fn short_demand() -> List<Percent> {
   day = workload.demand(usual_day())
