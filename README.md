@@ -11,7 +11,8 @@ reversing, and prints a table for the controller.
 3. Read the peak temperature, the time spent loud and the pink bands. **Play** or **Listen** to any
    moment, press an hour to change its load, and describe your computer at the bottom.
 4. Or give a **temperature ceiling**, and **Find a quiet table** looks for both curves.
-5. Copy, download or print the table.
+5. If your controller takes speeds only in steps of 5%, press **Round speeds to fives**.
+6. Copy, download or print the table.
 
 It's written in Stet, whose pages are experimental. It has no server, and has only been tried in
 Chromium. `stet run --watch` serves it, and `stet release` writes it to site/dist. To check it, run
@@ -80,12 +81,26 @@ the lowest resting speed, then the narrowest gap.
 - If your table passes too, and neither its fastest nor its exact average speed over the day is
   higher than the winner's, nothing changes.
 - Otherwise the winner replaces both curves, as one step of Undo. Its notice warns of more time
-  spent loud, as Widen's does.
+  spent loud, as Widen's does. So a passing table may give way to one whose top speed is faster, if
+  its average is lower.
 
 One search runs at a time, and the page stays usable. Cancel ends it with no result. So does
 beginning a drag, or any change to the setup, even by Undo or from another tab. Find does nothing
 while a search is running, and during a drag it drops the drag. The longest search replays about 800
 days, which takes a few seconds. It runs in a worker, and the page says so if that can't be loaded.
+
+## Rounding the speeds
+
+**Round speeds to fives** puts the speed of every point, on both curves, at the nearest multiple of
+5. No temperature changes, and no row comes or goes. It acts once: later edits, presets and Find
+still give any whole percentage, and so do the lines between points.
+
+- **A speed is never rounded into the stall zone.** Where the nearest multiple is between off and the
+  stall speed, it goes up to the next. With a stall speed of 22%, a point at 22% becomes 25%, not 20%.
+- Off stays off. A speed of 1 or 2%, which needs a stall speed as low, becomes off.
+- It's one step of Undo, and ends a search. Its notice warns as Widen's does.
+- If there's nothing to round, it says so. Undo gains no step, and a search goes on.
+- During a drag it drops the drag first, even if there's then nothing to round.
 
 ## The rules that it keeps
 
