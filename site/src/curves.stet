@@ -324,3 +324,47 @@ pub fn Curves.stepped_speed(self, percent: Percent, step: Int) -> Percent {
   next = (percent + step).clamp(0, 100)
   if next == 0 or next >= @stall { next } else if step > 0 { @stall } else { 0 }
 }
+
+// Puts each speed at the nearest multiple of 5 that's outside the stall zone.
+pub fn Curves.round_speeds(edit self) {
+  claim @rows.size == old @rows.size and @stall == old @stall and @limit == old @limit
+  claim every i, row in old @rows {
+    every side: Side {
+      (was, now) = (row.point(side), @rows[i].point(side))
+      now.degrees == was.degrees and is_nearest_five(now.percent, was.percent, @stall)
+    }
+  }
+
+  // It changes nothing just when there's nothing to round, as is so the second time.
+  claim @is_in_fives()
+  claim (self == old self) == (old self).is_in_fives()
+
+  // Rounding costs a point 2% of fan at most, never starts a fan that's off, and only stops one
+  // that was barely turning.
+  claim every i, row in old @rows {
+    every side: Side {
+      (was, now) = (row.point(side).percent, @rows[i].point(side).percent)
+      was - 2 <= now <= was + 4 and (now == 0) == (was <= 2)
+    }
+  }
+
+  @rows = @rows.map(row => Row {
+    rising: rounded(row.rising, @stall),
+    falling: rounded(row.falling, @stall),
+  })
+}
+
+spec fn Curves.is_in_fives(self) -> Bool {
+  every row in @rows { row.rising.percent % 5 == 0 and row.falling.percent % 5 == 0 }
+}
+
+spec fn is_nearest_five(speed: Percent, to: Percent, stall: Percent) -> Bool {
+  speed % 5 == 0 and every other: Percent {
+    if other % 5 == 0 and not (0 < other < stall) { (speed - to).abs() <= (other - to).abs() }
+  }
+}
+
+fn rounded(point: Point, stall: Percent) -> Point {
+  nearest = (Int(point.percent) + 2) / 5 * 5
+  Point { ..point, percent: if 0 < nearest < stall { nearest + 5 } else { nearest } }
+}

@@ -1,5 +1,6 @@
 import json
 import ./controller { asked_speed }
+import ./plain_model
 import ./samples { curves_of, row, three_rows }
 
 test "rows that break a rule make no curves" {
@@ -96,6 +97,53 @@ test "a row is refused if the table is full, or its neighbors are a degree apart
   expect full.insert(1) fails Refusal.table_is_full
   var tight = curves_of([row((50, 30), (40, 30)), row((60, 60), (41, 60))])
   expect tight.insert(1) fails Refusal.no_room
+}
+
+fn level_at(speed: Percent, stall: Percent) -> Curves {
+  var curves = curves_of([row((40, speed), (30, speed)), row((80, speed), (70, speed))])
+  curves.set_stall(stall)
+  curves
+}
+
+test "rounding takes each speed to the nearest five, and leaves the degrees" {
+  var curves = curves_of([
+    row((41, 0), (32, 2)), row((53, 56), (44, 57)), row((66, 58), (57, 59)),
+    row((87, 97), (78, 98)),
+  ])
+  curves.round_speeds()
+  expect curves.rows == [
+    row((41, 0), (32, 0)), row((53, 55), (44, 55)), row((66, 60), (57, 60)),
+    row((87, 95), (78, 100)),
+  ]
+}
+
+test "a speed whose nearest five is in the stall zone goes up, and no other does" {
+  (stall, speed, expected): (Percent, Percent, Percent) = each(
+    (22, 22, 25),
+    (21, 21, 25),
+    (6, 6, 10),
+    (96, 97, 100),
+    (20, 22, 20),
+    (22, 27, 25),
+    (22, 0, 0),
+    (2, 2, 0),
+  )
+  var curves = level_at(speed, stall)
+  curves.round_speeds()
+  expect curves == level_at(expected, stall)
+}
+
+test "every speed, at every stall speed, rounds as in the plain model, and only once" {
+  for stall in 0..=100 {
+    for speed in 0..=100 {
+      var curves = level_at(speed, stall)
+      expected = plain_model.rounded(curves)
+      for _ in 0..2 {
+        curves.round_speeds()
+        expect curves == expected
+      }
+    }
+  }
 }
 
 test "whatever numbers a save is given, the curves that are read keep the brief's rules" (

@@ -1,6 +1,6 @@
 // A second working of the day's figures and bands, from README.md's description. It shares only the
 // workload and some types with the page, so keep it apart from the code that it checks.
-import ./curves { Degrees, Percent, Point }
+import ./curves { Curves, Degrees, Percent, Point }
 import ./hunting { Band }
 import ./quieting { Outcome, Plan }
 import ./report { Trouble }
@@ -231,4 +231,22 @@ pub fn search(given: Setup, demand: [Percent]) -> Outcome {
 fn noise(given: Setup, demand: [Percent]) -> (Int, F64) {
   speeds = replayed_on(given, demand).speeds
   (speeds.max() else panic("a day isn't empty"), F64(speeds.sum()) / F64(speeds.size))
+}
+
+// The speeds that a controller with steps of 5% can be given are tried one by one.
+fn to_fives(point: Point, stall: Percent) -> (Degrees, Percent) {
+  var best: Percent = 0
+  for speed in 5..=100 by 5 {
+    if speed >= stall and (speed - point.percent).abs() < (best - point.percent).abs() { best = speed }
+  }
+
+  (point.degrees, best)
+}
+
+pub fn rounded(curves: Curves) -> Curves {
+  stall = curves.stall
+  var fives = curves_of(curves.rows.map(it => row(to_fives(it.rising, stall), to_fives(it.falling, stall))))
+  fives.set_stall(stall)
+  fives.set_limit(curves.limit)
+  fives
 }
