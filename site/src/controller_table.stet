@@ -6,7 +6,7 @@ import widgets/toasts
 import ./editor
 import ./printout
 import ./results
-import ./warnings { Warnings, warn_if_too_hot }
+import ./warnings { Warnings, announce_table, warn_if_too_hot }
 
 action copy_table() {
   skip if running
@@ -22,6 +22,19 @@ action copy_table() {
 fn download_table() {
   warn_if_too_hot(results.summary)
   Files.download(File([printout.as_csv(editor.curves)], "fan-curve.csv"))
+}
+
+fn round_speeds() {
+  // It's the settled curves that are rounded, so a drag's preview mustn't count as "before".
+  editor.cancel_drag()
+  before = copy editor.curves
+  loud_before = results.summary.loud_seconds
+  if not editor.change(it => it.curves.round_speeds()) { return }
+  if editor.curves == before {
+    toasts.show("Every speed is already a multiple of 5.")
+  } else {
+    announce_table("Rounded the speeds to multiples of 5.", loud_before, results.summary)
+  }
 }
 
 // A controller needs its points in order, so the columns can't be sorted.
@@ -43,6 +56,7 @@ pub view ControllerTable() {
   <section id="controller-table" class="panel printed" aria-label="Controller table">
     <div class="bar">
       <h2>"Controller table"</h2>
+      <button class="small end" on.click={round_speeds()}>"Round speeds to fives"</button>
       <div class="row">
         <button class="small" on.click={copy_table()}><Icon name={icons.clipboard}/>"Copy"</button>
         <button class="small" on.click={download_table()}>

@@ -1,28 +1,18 @@
 import json
-import test_tabs { BrowserTab, becomes_true, css, open_tab, wait }
+import test_tabs { css, open_tab, wait }
 import ./heat { Machine }
 import ./plain_model
 import ./presets { Preset }
 import ./workload { Load }
 import ./steps {
-  aim, ceiling_field, enter, factory_rows, has_tick, headline, notices, open_with, report_warnings,
-  table_rows,
+  aim, ceiling_field, enter, factory_rows, find, find_button, has_tick, headline, notice_count,
+  notices, open_with, report_warnings, says_searching, table_rows,
 }
 
 with test_tabs
 
-const find_button = "Find a quiet table"
 const first_find = "Found a quiet table: 20% at rest, 55% when busy."
 const as_quiet = "Your table is already as quiet."
-
-fn says_searching(tab: BrowserTab) -> Bool { tab.is_visible("Searching for a quiet table…") }
-
-fn find(tab: BrowserTab) {
-  tab.click(find_button)
-  expect becomes_true(1m, () => not says_searching(tab))
-}
-
-fn notice_count(tab: BrowserTab) -> Int { tab.count(css("[data-kind]")) }
 
 test "Find replaces both curves in one step, and has nothing to add the second time" {
   set_time_limit(120s)

@@ -1,6 +1,6 @@
 // Steps that the page tests share.
 import json
-import test_tabs { BrowserTab, css, open_blank_tab }
+import test_tabs { BrowserTab, becomes_true, css, open_blank_tab }
 import ./setup { Setup }
 
 pub const factory_rows: List<Text> = [
@@ -29,6 +29,8 @@ pub fn notices(tab: BrowserTab, kind: Str) -> List<Text> {
   tab.texts(css("[data-kind={kind}]")).map(it => it.replace(" ×", ""))
 }
 
+pub fn notice_count(tab: BrowserTab) -> Int { tab.count(css("[data-kind]")) }
+
 fn pixels(tab: BrowserTab, degrees: F64, percent: F64) -> (F64, F64) {
   plot = tab.bounding_box(css("#curve-plot"))
   (plot.width * (degrees - 20.0) / 80.0, plot.height * (100.0 - percent) / 100.0)
@@ -55,6 +57,15 @@ pub fn enter(tab: BrowserTab, field: Str, entry: Str) {
 }
 
 pub const ceiling_field = "Temperature ceiling (°C)"
+pub const find_button = "Find a quiet table"
+pub const round_button = "Round speeds to fives"
+
+pub fn says_searching(tab: BrowserTab) -> Bool { tab.is_visible("Searching for a quiet table…") }
+
+pub fn find(tab: BrowserTab) {
+  tab.click(find_button)
+  expect becomes_true(1m, () => not says_searching(tab))
+}
 
 // Unlike `focus`, this passes through every control on the way, as a keyboard has to.
 pub fn tab_to(tab: BrowserTab, target: Str) {
