@@ -1,4 +1,5 @@
 // Whatever the setup, the page reassures and warns just as the plain model's day calls for.
+import json
 import test_tabs { css }
 import ./calming
 import ./curves { Degrees, Handle, Percent, Point, PointLimit, Side }
@@ -7,7 +8,9 @@ import ./plain_model
 import ./presets { Preset }
 import ./samples { curves_of, row }
 import ./setup { Ceiling, LoudSpeed, Setup }
-import ./steps { has_tick, headline, notices, open_with, report_warnings, table_warnings }
+import ./steps {
+  has_tick, headline, notices, open_with, report_warnings, round_button, table_warnings,
+}
 import ./words { time_spent }
 import ./workload { Load }
 
@@ -106,30 +109,37 @@ test "the longest table, with thousands of starts, is reported in full" {
   expect_an_honest_page(given)
 }
 
-fn expect_an_honest_notice(given: Setup) {
-  // With no band there's no button, and with no gap that works there's no change.
-  gap = calming.calming_gap(given.curves, given.machine, workload.demand(given.day)) else return
-  if gap == 0 { return }
-
+// Presses a button that should turn the given setup into the changed one.
+fn expect_announced(button: Str, notice: Str, given: Setup, changed: Setup) {
   before = plain_model.figures(given).loud
-  wider = Setup { ..given, curves: given.curves.widened(gap) }
-  after = plain_model.figures(wider).loud
-  var expected = "Widened the gap between the curves to {gap} °C.", kind = "success"
+  after = plain_model.figures(changed).loud
+  var expected = "{notice}", kind = "success"
   if after > before and time_spent(after) != time_spent(before) {
     from = if before == 0 { "none" } else { time_spent(before) }
     expected += " Time spent loud rose from {from} to {time_spent(after)}."
     kind = "warning"
   }
 
-  verdict = plain_model.headline(wider)
+  verdict = plain_model.headline(changed)
   if verdict != "The fan doesn't hunt" {
     expected += " {verdict}."
     kind = "warning"
   }
 
   tab = open_with(given)
-  tab.click("Widen the gap until it's calm")
+  tab.click(button)
   expect tab.count(css("[data-kind]")) == 1 and notices(tab, kind) == [expected]
+  expect tab.stored(:local, "setup") == json.encode(changed)
+}
+
+fn expect_an_honest_notice(given: Setup) {
+  // With no band there's no button, and with no gap that works there's no change.
+  gap = calming.calming_gap(given.curves, given.machine, workload.demand(given.day)) else return
+  if gap == 0 { return }
+
+  wider = Setup { ..given, curves: given.curves.widened(gap) }
+  notice = "Widened the gap between the curves to {gap} °C."
+  expect_announced("Widen the gap until it's calm", notice, given, wider)
 }
 
 test "Widen warns just when the time spent loud is seen to rise, or there's no tick" (
@@ -143,4 +153,32 @@ test "Widen warns just when the time spent loud is seen to rise, or there's no t
 test "Widen warns of a rise from 2 h 59 min to 3 h 0 min" {
   machine = Machine { watts: 10, room: 5 }
   expect_an_honest_notice(Setup { curves: Preset.factory.curves(0, 2), machine, loud: 26 })
+}
+
+fn expect_honest_rounding(given: Setup) {
+  fives = Setup { ..given, curves: plain_model.rounded(given.curves) }
+  if fives != given {
+    expect_announced(round_button, "Rounded the speeds to multiples of 5.", given, fives)
+    return
+  }
+
+  tab = open_with(given)
+  tab.click(round_button)
+  expect notices(tab, "info") == ["Every speed is already a multiple of 5."]
+  expect tab.is_disabled("Undo")
+}
+
+test "rounding saves the plain model's table, and warns just as Widen does" (
+  choices: Choices,
+  loud: LoudSpeed,
+) {
+  set_time_limit(120s)
+  expect_honest_rounding(Setup { ..choices.setup(), loud })
+}
+
+test "the longest table is rounded in full" {
+  var curves =
+    curves_of(List.filled_by(20, i => row((24 + 4 * i, 21 + 4 * i), (20 + 4 * i, 22 + 4 * i))))
+  curves.set_stall(21)
+  expect_honest_rounding(Setup { curves, day: List.filled(24, Load.gaming) })
 }

@@ -103,6 +103,7 @@ test "no edit replaces a save that its tab hasn't shown" {
     ("Add a point", ""),
     ("Remove the point", ""),
     ("Widen the gap until it's calm", ""),
+    ("Round speeds to fives", ""),
     ("04:00, Idle", ""),
     ("Stall speed", "35"),
     ("Point limit", "3"),

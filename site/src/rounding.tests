@@ -1,7 +1,7 @@
 // The button that rounds the speeds to fives.
 import test_tabs { BrowserTab, css, open_tab, wait }
 import ./steps {
-  ceiling_field, enter, factory_rows, find, find_button, has_tick, notice_count, notices,
+  aim, ceiling_field, enter, factory_rows, find, find_button, has_tick, notice_count, notices,
   round_button, says_searching, table_rows, table_warnings,
 }
 
@@ -121,6 +121,68 @@ test "rounding ends a search for good" {
   expect not says_searching(tab)
   wait(1h)
   expect table_rows(tab) == rounded_factory_rows
+}
+
+test "a search goes on if there's nothing to round, and its answer isn't rounded" {
+  set_time_limit(120s)
+  tab = open_tab("/")
+  enter(tab, ceiling_field, "89")
+  tab.click(round_button)
+  tab.click(find_button)
+  tab.click(round_button)
+  expect says_searching(tab) and notices(tab, "info") == [nothing_to_round]
+  wait(1s)
+  expect table_rows(tab)[1] == "2 84 59 74 59"
+}
+
+test "later edits and presets still give any whole percentage" {
+  tab = open_tab("/")
+  tab.click(round_button)
+  tab.press_in("Falling point 2", "up")
+  expect table_rows(tab)[1] == "2 40 30 38 31"
+  tab.click("Factory")
+  expect table_rows(tab) == factory_rows
+}
+
+test "rounding during a drag drops it, and compares with the curves from before it" {
+  tab = open_tab("/")
+  aim(tab, 70.0, 58.0)
+  tab.pointer_down()
+  aim(tab, 97.0, 41.0)
+
+  // The day is loud for 2 h 57 min before and after, which would be a rise from the preview.
+  expect tab.texts(css(".figure"))[1] == "2 h 45 min"
+  tab.press_in(round_button, "enter")
+  tab.pointer_up()
+  expect table_rows(tab) == rounded_factory_rows
+  expect notices(tab, "warning") == ["{rounded} The fan hunts in 2 bands."]
+  tab.click("Undo")
+  expect table_rows(tab) == factory_rows and tab.is_disabled("Undo")
+}
+
+test "a drag is dropped even if the curves from before it have nothing to round" {
+  tab = open_tab("/")
+  tab.click("Plateaus")
+  plateaus = table_rows(tab)
+  aim(tab, 72.0, 55.0)
+  tab.pointer_down()
+  aim(tab, 72.0, 43.0)
+  expect table_rows(tab)[2] == "3 72 43 62 55"
+  tab.press_in(round_button, "enter")
+  tab.pointer_up()
+  expect table_rows(tab) == plateaus and notices(tab, "info") == [nothing_to_round]
+}
+
+test "at a stall speed of 27%, a point at 27% goes up to 30%, and stays there" {
+  tab = open_tab("/")
+  enter(tab, "Stall speed", "27")
+  expect table_rows(tab)[0] == "1 30 27 28 27"
+  tab.click(round_button)
+  tab.click(round_button)
+  expect tab.is_visible(nothing_to_round)
+  tab.reload()
+  expect table_rows(tab) == ["1 30 30 28 30"] + rounded_factory_rows[1..]
+  expect tab.value("Stall speed") == "27"
 }
 
 test "the button is in the table's panel, and isn't printed" {
