@@ -95,8 +95,8 @@ days, which takes a few seconds. It runs in a worker, and the page says so if th
 5. No temperature changes, and no row comes or goes. It acts once: later edits, presets and Find
 still give any whole percentage, and so do the lines between points.
 
-- **A speed is never rounded into the stall zone.** Where the nearest multiple is between off and the
-  stall speed, it goes up to the next. With a stall speed of 22%, a point at 22% becomes 25%, not 20%.
+- **A speed is never rounded into the stall zone.** Where the nearest multiple is between off and
+  the stall speed, it goes up to the next. With a stall speed of 22%, a point at 22% becomes 25%.
 - Off stays off. A speed of 1 or 2%, which needs a stall speed as low, becomes off.
 - It's one step of Undo, and ends a search. Its notice warns as Widen's does.
 - If there's nothing to round, it says so. Undo gains no step, and a search goes on.
@@ -128,6 +128,9 @@ These are **proved** about the edits:
   and is refused only if the table is full or there's no whole degree for it.
 - Widening changes only the falling points' degrees. A narrower gap grows to the width that's asked
   for, or until its point runs out of room, and a wider one stays. It never asks for less fan.
+- Rounding changes only the points' speeds. Each goes to the nearest multiple of 5 that's outside
+  the stall zone, so it falls by 2 at most, or rises by 4 at most. It ends up off just when it was 2%
+  or less. A table is left alone just when it's all in fives, so a second rounding changes nothing.
 
 These are **proved** about a replay, which can't panic, and nor can its report:
 
@@ -167,9 +170,9 @@ The proofs stop at those functions. The rest is **only tested**: what the page p
 that it draws and does (the tick, the notices and what ends a search too), the workloads, the count
 of reversals at any pace, and the values of four thresholds (5 points, 60 seconds, ten reversals and
 25 °C). A second, plain model checks the figures, the starts and the bands for whole days, on
-generated curves, computers and hours. It also checks the page's headline, tick and warnings, and
-Widen's notice, on generated curves, computers and ceilings, and Find's answer on ten minutes of
-work. Tests check which speed the sound is given, but not how it sounds.
+generated curves, computers and hours. It also checks the page's headline, tick and warnings, and the
+notices of Widen and of rounding, on generated curves, computers and ceilings, and Find's answer on
+ten minutes of work. Tests check which speed the sound is given, but not how it sounds.
 
 A saved setup and a preset are **checked at run time** against the table's rules, as they're loaded.
 So is that the setup on screen is the one that was searched, before Find acts on its answer.
