@@ -237,7 +237,9 @@ fn noise(given: Setup, demand: [Percent]) -> (Int, F64) {
 fn to_fives(point: Point, stall: Percent) -> (Degrees, Percent) {
   var best: Percent = 0
   for speed in 5..=100 by 5 {
-    if speed >= stall and (speed - point.percent).abs() < (best - point.percent).abs() { best = speed }
+    if speed >= stall and (speed - point.percent).abs() < (best - point.percent).abs() {
+      best = speed
+    }
   }
 
   (point.degrees, best)
@@ -245,7 +247,8 @@ fn to_fives(point: Point, stall: Percent) -> (Degrees, Percent) {
 
 pub fn rounded(curves: Curves) -> Curves {
   stall = curves.stall
-  var fives = curves_of(curves.rows.map(it => row(to_fives(it.rising, stall), to_fives(it.falling, stall))))
+  var fives =
+    curves_of(curves.rows.map(it => row(to_fives(it.rising, stall), to_fives(it.falling, stall))))
   fives.set_stall(stall)
   fives.set_limit(curves.limit)
   fives
