@@ -111,9 +111,9 @@ These are **proved**, for every table that any edit can make:
 - The falling curve never asks for less fan than the rising one, at any whole degree from 20 to 100,
   whether it's at a point or between two.
 - Each curve passes through its points, and never asks for less fan when it's hotter.
-- The printed entries and the CSV hold the curves' own numbers, in the right columns and order.
-  Straight lines through them give the speeds that the replay's controller asks for, so on paper too
-  the falling curve never asks for less.
+- The CSV holds the curves' own numbers, in order and under the right headings. The table on screen
+  and on paper is given the same numbers. Putting them under its headings is only tested.
+- Straight lines through those numbers, rounded down, give the very curves that are replayed.
 
 These are **proved** about the edits:
 
@@ -129,11 +129,16 @@ These are **proved** about the edits:
 - Widening changes only the falling points' degrees. A narrower gap grows to the width that's asked
   for, or until its point runs out of room, and a wider one stays. It never asks for less fan.
 - Rounding changes only the points' speeds. Each goes to the nearest multiple of 5 that's outside
-  the stall zone, so it falls by 2 at most, or rises by 4 at most. It ends up off just when it was 2%
-  or less. A table is left alone just when it's all in fives, so a second rounding changes nothing.
+  the stall zone: down by 2 at most, or up by 4 at most. Only speeds of 2% or less end up off.
+  Rounding a second time changes nothing.
 
-These are **proved** about a replay, which can't panic, and nor can its report:
+The rules below are about the replayed day, and not about a real computer. The replay's controller
+gives any whole percentage between points, even for a rounded table. One that only runs at multiples
+of 5 may hunt with a table that has the tick here.
 
+These are **proved** about a replay and its report:
+
+- Working them out can't crash.
 - In each second, the speed is pushed up to the rising curve or down to the falling one at that
   second's reading, or else held. The fan is stopped just when that's below its stall speed.
 - Each reading is the heat model's, after the work and the fan speeds so far. The model's own
@@ -141,7 +146,7 @@ These are **proved** about a replay, which can't panic, and nor can its report:
 - The peak is the highest reading. The times spent loud, stopped, at 100 °C, above the ceiling and
   asked for less than the stall speed count exactly those seconds.
 - The starts are exactly the day's, and the worst hour is the hour of the clock with the most.
-- The headline that's chosen is the first that fits the replayed day.
+- The headline is the first of those under "What it warns of" that fits the day.
 - The quick reversals are exactly those that "The model" describes. If the speed goes one way, back,
   and the first way again within a minute, by 5 points or more each time, one is always found.
 - The bands cover exactly the degrees that ten or more quick reversals swept over. Each gives the
@@ -154,17 +159,18 @@ These are **proved** about a replay, which can't panic, and nor can its report:
 These are **proved** about Find, for the setup that it's given:
 
 - Each table that it tries has the points described above, and keeps the stall speed and the limit.
-- The winner passes, and no table that's to be tried both passes and ranks before it. The speeds on
-  offer are exactly those described. How they're paired, and the three gaps, are only tested.
-- It keeps your table just when there's a winner, and yours passes and is as quiet. No reading is
-  above the ceiling, either with a table that it finds or with one that it calls as quiet.
-- It gives up just when no table passes. The peak that it then gives is that of a fan that's always
-  at 100%, and is above the ceiling.
+- The winner passes, and is the best of Find's own tables that pass: the lowest busy speed, then the
+  lowest resting speed, then the narrowest gap. The speeds on offer are exactly those described.
+  That its tables cover every pair of them, at each of the three gaps, is only tested.
+- If there's a winner, it calls your table "already as quiet" just when yours passes too, and is no
+  faster at its fastest or on average.
+- A table that it finds, or calls as quiet, has no reading above the ceiling.
+- It gives up just when none of its own tables passes. The peak that it then gives is that of a fan
+  that's always at 100%, and is above the ceiling.
 
-It's also **proved**, in Stet's experimental model of a page, that each copy and download comes
-after a check, which shows a warning if the report that it's given has a second at 100 °C or above
-the ceiling. That it's given this table's report, the warning's words and the warning on paper are
-only tested.
+It's also **proved**, in Stet's experimental model of a page, that Copy and Download first check a
+report, and warn if the chip reaches 100 °C or goes above the ceiling in it. That it's this table's
+report is only tested, as are the warning's words and the warning on paper.
 
 The proofs stop at those functions. The rest is **only tested**: what the page passes to them, all
 that it draws and does (the tick, the notices and what ends a search too), the workloads, the count
