@@ -14,6 +14,17 @@ pub fn open_with(given: Setup) -> BrowserTab {
   tab
 }
 
+// Each `browser` has a save of its own. A window that's to be used by finger has a touch screen.
+pub fn open_window(width: Int, height: Int, by_finger: Bool, browser: Str = "tab") -> BrowserTab {
+  tab = open_blank_tab(browser: browser)
+  if by_finger { tab.add_touch_screen() }
+  tab.resize(width, height)
+  tab.visit("/")
+  tab
+}
+
+pub fn open_phone() -> BrowserTab { open_window(390, 800, true) }
+
 pub fn table_rows(tab: BrowserTab) -> List<Text> { tab.texts(css("tbody tr")) }
 
 pub fn headline(tab: BrowserTab) -> Text { tab.texts(css(".verdict h2"))[0] }
@@ -59,6 +70,7 @@ pub fn enter(tab: BrowserTab, field: Str, entry: Str) {
 pub const ceiling_field = "Temperature ceiling (°C)"
 pub const find_button = "Find a quiet table"
 pub const round_button = "Round speeds to fives"
+pub const widen_button = "Widen the gap until it's calm"
 
 pub fn says_searching(tab: BrowserTab) -> Bool { tab.is_visible("Searching for a quiet table…") }
 
