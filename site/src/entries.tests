@@ -1,7 +1,8 @@
 // What becomes of an entry that's been typed, and not yet taken.
 import test_tabs { BrowserTab, css, open_tab, wait }
 import ./steps {
-  ceiling_field, enter, notices, open_phone, round_button, table_rows, table_warnings, widen_button,
+  ceiling_field, enter, factory_rows, find_button, notices, open_phone, open_window, round_button,
+  table_rows, table_warnings, widen_button,
 }
 
 with test_tabs
@@ -44,4 +45,128 @@ test "on a phone, Widen widens, though the entry before it brings a warning" {
   expect tab.has_text(css("[data-kind]"), "Widened the gap between the curves to 12 °C.")
   expect table_rows(tab)
     == ["1 30 25 20 25", "2 40 28 28 28", "3 54 54 42 54", "4 70 58 58 58", "5 85 100 73 100"]
+}
+
+fn press(tab: BrowserTab, control: Str, by_finger: Bool) {
+  if by_finger { tab.tap(control) } else { tab.click(control) }
+}
+
+// This has one column, and is too tall to scroll, so a warning moves all that's below it.
+fn open_tall_window(by_finger: Bool, browser: Str = "tab") -> BrowserTab {
+  open_window(if by_finger { 390 } else { 900 }, 3600, by_finger, browser: browser)
+}
+
+// Presses each control after typing a ceiling that makes a warning come or go, and gives all that
+// the page shows after each press.
+fn screens_after(controls: [Text], by_finger: Bool, presses_enter: Bool) -> List<Text> {
+  tab = open_tall_window(by_finger, browser: "with Enter: {presses_enter}")
+  var screens = List<Text>()
+  for i, control in controls {
+    tab.type(ceiling_field, if i % 2 == 0 { "70" } else { "95" })
+    if presses_enter { tab.press("enter") }
+    press(tab, control, by_finger)
+    expect table_warnings(tab).any(it => it.contains("ceiling")) == (i % 2 == 0)
+    screens.push(
+      tab.screen()
+        + "Focus: {tab.count(css("input:focus, select:focus"))}, copied: {tab.copied() else ""}, "
+        + "downloads: {tab.downloads().size}"
+    )
+  }
+
+  screens
+}
+
+test "any control does just the same after an entry, with or without Enter between them" {
+  set_time_limit(5m)
+  by_finger = each(false, true)
+  controls: List<Text> = each(
+    ["Plateaus", "Factory", "Rising", "Falling", "Add a point", "Remove the point", "Silent idle"],
+    ["Copy", "Download", "Print", round_button, widen_button, "Go to the controller table"],
+    ["Play", "Pause", "Listen", "10×", "1800×", "1×", "Replay 69–82 °C", "Time of day"],
+    [
+      "03:00, Idle",
+      "Room (°C)",
+      css("label", showing: "Room"),
+      "Falling point 5",
+      find_button,
+      "Cooler",
+    ],
+  )
+  with_enter = screens_after(controls, by_finger, true)
+  for i, screen in screens_after(controls, by_finger, false) { expect screen == with_enter[i] }
+}
+
+test "Undo takes back the entry that's typed before it, and no more" {
+  set_time_limit(120s)
+  by_finger = each(false, true)
+  tab = open_tall_window(by_finger)
+  enter(tab, "Stall speed", "22")
+  tab.type("Point limit", "3")
+  press(tab, "Undo", by_finger)
+  expect table_rows(tab) == factory_rows and tab.value("Stall speed") == "22"
+  press(tab, "Redo", by_finger)
+  expect table_rows(tab).size == 3
+}
+
+test "a control that the entry removes or disables doesn't act, nor does one that takes its place" {
+  set_time_limit(120s)
+  by_finger = each(false, true)
+  tab = open_window(if by_finger { 390 } else { 1280 }, 800, by_finger)
+  (field, entry, control) = each(
+    ("Stall speed", "100", widen_button),
+    ("Stall speed", "55", "Replay 38–55 °C"),
+    ("Point limit", "2", "Remove the point"),
+  )
+  tab.type(field, entry)
+  tab.hover(control)
+  if by_finger {
+    tab.finger_down(control, 9.0, 9.0)
+    tab.finger_up()
+  } else {
+    tab.pointer_down()
+    tab.pointer_up()
+  }
+
+  expect tab.count(css("[data-kind]")) == 1 and tab.is_visible("Play")
+  expect tab.bounding_box(css("#controller-table")).y > 800.0
+  tab.press_in("Undo", "enter")
+  expect table_rows(tab) == factory_rows and tab.is_disabled("Undo")
+}
+
+test "Replay plays the band that was pressed, wherever the entry moves it" {
+  set_time_limit(120s)
+  by_finger = each(false, true)
+  (field, entry, pressed, now) = each(
+    ("Stall speed", "55", "69–82", "69–82"),
+    ("Room (°C)", "35", "38–55", "41–59"),
+    ("Chip's full power (W)", "30", "69–82", "50–54"),
+  )
+  tab = open_tall_window(by_finger)
+  tab.type(field, entry)
+  press(tab, "Replay {pressed} °C", by_finger)
+  expect tab.is_visible("Pause")
+  played = tab.texts(css("#now"))
+  tab.click("Replay {now} °C")
+  expect tab.texts(css("#now")) == played
+}
+
+test "a point's field gets the press, though the entry before it removes the selected row" {
+  set_time_limit(120s)
+  by_finger = each(false, true)
+  tab = open_tall_window(by_finger)
+  tab.press_in("Rising point 5", "enter")
+  tab.type("Point limit", "3")
+  press(tab, "Point's speed", by_finger)
+  expect tab.is_visible("Point 3") and tab.is_focused("Point's speed")
+}
+
+test "a press that's let go off its button takes the entry, and does nothing else" {
+  set_time_limit(120s)
+  tab = open_tab("/")
+  tab.type("Stall speed", "22")
+  tab.hover("Plateaus")
+  tab.pointer_down()
+  tab.point_at("Silent idle", 9.0, 9.0)
+  tab.pointer_up()
+  expect table_rows(tab) == factory_rows and tab.is_visible("Won't turn below 22%")
 }
