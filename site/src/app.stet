@@ -4,6 +4,7 @@ import widgets/toasts
 import ./controller_table { ControllerTable }
 import ./curve_panel { CurvePanel }
 import ./editor
+import ./entries
 import ./machine_panel { MachinePanel }
 import ./replay_panel { ReplayPanel }
 import ./verdict { Verdict }
@@ -34,7 +35,7 @@ fn run(shortcut: Shortcut) {
 view Page() {
   var listener = shortcuts.Listener()
 
-  <main on.keydown={if @listener.press(event, commands()) is some(shortcut) { run(shortcut) }}>
+  <main on.mount={entries.watch_presses()} on.keydown={if @listener.press(event, commands()) is some(shortcut) { run(shortcut) }}>
     <header class="bar full">
       <hgroup>
         <h1>"Quiet Fan Curve"</h1>

@@ -21,7 +21,7 @@ pub view CurvePanel() {
       <Limits/>
     </div>
     <CurveChart/>
-    <div class="bar"><SideChoice/><SelectedPoint key={editor.selected}/><AddAndRemove/></div>
+    <div class="bar"><SideChoice/><SelectedPoint/><AddAndRemove/></div>
   </section>
 }
 

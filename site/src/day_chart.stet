@@ -1,6 +1,7 @@
 // The whole day at a glance, over the hours that set its workload.
 import icons { Icon }
 import ./editor
+import ./entries
 import ./player
 import ./results
 import ./timeline
@@ -48,6 +49,7 @@ view Lane(label: Str, unit: Str, children: view()) {
 }
 
 // An unseen slider lies over the lanes, so that the pointer and the keys both move the playhead.
+// A finger doesn't give it the focus, and so wouldn't take an entry.
 view Scrubber() {
   <input
     type="range"
@@ -56,6 +58,7 @@ view Scrubber() {
     min="0"
     max={day_seconds / 60 - 1}
     value={player.second / 60}
+    on.pointerdown={if event.touch { entries.take_at_once() }}
     on.input={player.seek(value * 60)}
   />
   <div class="marker" style.left="{F64(player.second) * 100.0 / F64(day_seconds)}%"></div>

@@ -47,8 +47,15 @@ test "on a phone, Widen widens, though the entry before it brings a warning" {
     == ["1 30 25 20 25", "2 40 28 28 28", "3 54 54 42 54", "4 70 58 58 58", "5 85 100 73 100"]
 }
 
+// `tap` insists on a click, which a finger on a slider never makes.
 fn press(tab: BrowserTab, control: Str, by_finger: Bool) {
-  if by_finger { tab.tap(control) } else { tab.click(control) }
+  if by_finger {
+    box = tab.bounding_box(control)
+    tab.finger_down(control, box.width / 2.0, box.height / 2.0)
+    tab.finger_up()
+  } else {
+    tab.click(control)
+  }
 }
 
 // This has one column, and is too tall to scroll, so a warning moves all that's below it.
@@ -136,17 +143,17 @@ test "a control that the entry removes or disables doesn't act, nor does one tha
 test "Replay plays the band that was pressed, wherever the entry moves it" {
   set_time_limit(120s)
   by_finger = each(false, true)
-  (field, entry, pressed, now) = each(
+  (field, entry, before, after) = each(
     ("Stall speed", "55", "69–82", "69–82"),
     ("Room (°C)", "35", "38–55", "41–59"),
     ("Chip's full power (W)", "30", "69–82", "50–54"),
   )
   tab = open_tall_window(by_finger)
   tab.type(field, entry)
-  press(tab, "Replay {pressed} °C", by_finger)
+  press(tab, "Replay {before} °C", by_finger)
   expect tab.is_visible("Pause")
   played = tab.texts(css("#now"))
-  tab.click("Replay {now} °C")
+  tab.click("Replay {after} °C")
   expect tab.texts(css("#now")) == played
 }
 
