@@ -5,6 +5,7 @@ import ./calming
 import ./ceiling_bar { CeilingBar }
 import ./editor
 import ./hunting
+import ./listing { Listed, relisted }
 import ./player
 import ./report { Report, Trouble }
 import ./results
@@ -80,9 +81,7 @@ pub view Verdict() {
     </dl>
     if not @summary.starts.is_empty() { <Starts/> }
     if @band_count > 0 {
-      <ul>
-        for i, trouble in @summary.troubles key i { <TroubleRow trouble={trouble}/> }
-      </ul>
+      <TroubleList troubles={@summary.troubles}/>
       <button class="primary" on.click={calm()}>
         <Icon name={icons.wand_sparkles}/>"Widen the gap until it's calm"
       </button>
@@ -123,6 +122,20 @@ view Starts() {
       " Try keeping it turning, by raising the points that are off."
     }
   </p>
+}
+
+view TroubleList(troubles: [Trouble]) {
+  var listed: List<Listed> = relisted([], troubles)
+
+  task follow {
+    restart on troubles
+
+    @listed = relisted(@listed, troubles)
+  }
+
+  <ul>
+    for it in @listed { <TroubleRow trouble={it.trouble}/> }
+  </ul>
 }
 
 view TroubleRow(trouble: Trouble) {
