@@ -177,3 +177,19 @@ test "a press that's let go off its button takes the entry, and does nothing els
   tab.pointer_up()
   expect table_rows(tab) == factory_rows and tab.is_visible("Won't turn below 22%")
 }
+
+test "a field's arrow steps its own way, whichever way the entry before it moves the field" {
+  set_time_limit(120s)
+  tab = open_tall_window(false)
+  box = tab.bounding_box("Room (°C)")
+  (below_middle, rooms) = each((4.0, ["21", "20"]), (-4.0, ["23", "24"]))
+  for i, watts in ["300", "105"] {
+    tab.type("Chip's full power (W)", watts)
+    tab.point_at("Room (°C)", box.width - 18.0, box.height / 2.0 + below_middle)
+    tab.pointer_down()
+    tab.pointer_up()
+    expect tab.value("Room (°C)") == rooms[i] and table_warnings(tab).size == 1 - i
+  }
+
+  expect tab.bounding_box("Room (°C)") == box
+}
