@@ -1,9 +1,11 @@
 // An entry waits in its field until Enter, or until the focus leaves. Taking it can move anything
-// on the page, since warnings come and go, so it mustn't be taken in the middle of a click.
+// on the page, since warnings come and go, so it mustn't move a control in the middle of a click.
 import browser
 
-// The control that's being pressed, while a field still has the focus.
-var pressed: HTMLElement? = none
+// A press that began while a field had the focus. Its `top` is where the control was then.
+data Press { control: HTMLElement, top: F64 }
+
+var pending: Press? = none
 
 // Whether the press has already done its work, so that its click is for nothing.
 var is_press_spent = false
@@ -23,36 +25,46 @@ pub fn take_at_once() {
   take_entry()
 }
 
-// These listen to the whole document, so that no control can be left out.
+// These listen to the whole document, so that no control can be left out. A tap sends the mouse's
+// events too, as the finger lifts.
 pub fn watch_presses() {
-  document.on_pointerdown(_ => @is_press_spent = false, capture: true)
+  document.on_pointerdown(_ => forget_press(), capture: true)
   document.on_mousedown(event => begin_click(event), capture: true)
+  document.on_focusin(_ => hold_still(), capture: true)
   document.on_mouseup(_ => end_click(), capture: true)
   document.on_click(event => drop_if_spent(event), capture: true)
 }
 
-// A tap sends the mouse's events too, as the finger lifts.
-fn begin_click(event: MouseEvent) {
-  @pressed = if @is_press_spent { none } else { clicked_from_field(event) }
-
-  // This keeps the focus where it is.
-  if @is_press_spent or @pressed is not none { event.prevent_default() }
+fn forget_press() {
+  @is_press_spent = false
+  if @pending.take() is some(press) { press.control.style.set_property("translate", none) }
 }
 
-// An input acts as it's pressed, and so does a select that only the browser can open.
-fn clicked_from_field(event: MouseEvent) -> HTMLElement? {
-  if event.button != 0 or focused_field() is none { return none }
-  target = try event.target?.as<browser.Element>()
-  control = try target.closest("button, label, input, select")?.as<HTMLElement>()
-  if control.matches("input") { return none }
-  if control.matches("select") and not control.supports("showPicker") { return none }
-  control
+// Preventing the default leaves the focus where it is, and a select shut. An input needs it.
+fn begin_click(event: MouseEvent) {
+  if @is_press_spent { event.prevent_default() }
+  if @is_press_spent or event.button != 0 or focused_field() is none { return }
+  target = event.target?.as<browser.Element>() else return
+  control = target.closest("button, label, input, select")?.as<HTMLElement>() else return
+  if control.matches("select") and not control.supports("showPicker") { return }
+  @pending = Press { control, top: control.get_bounding_client_rect().top }
+  if not control.matches("input") { event.prevent_default() }
+}
+
+// So a pressed input takes the focus at once, and the entry may move it. It's shown where it was
+// until it's let go, or the browser would pick the wrong one of its arrows.
+fn hold_still() {
+  Press { control, top } = @pending else return
+  if not control.matches("input:focus") { return }
+  control.style.set_property("translate", "0 {top - control.get_bounding_client_rect().top}px")
 }
 
 // By now the browser has settled which control gets the click, and it sends that next, unless the
 // entry removes or disables the control.
 fn end_click() {
-  control = @pressed.take() else return
+  Press { control, .. } = @pending else return
+  forget_press()
+  if control.matches("input") { return }
   take_entry()
   control.focus(focus_visible: false, prevent_scroll: true)
   if control.as<HTMLSelectElement>() is some(select) { select.show_picker() }
