@@ -1,7 +1,7 @@
 import test_tabs { BrowserTab, css, open_blank_tab, open_tab }
 import ./plain_model
 import ./setup { Setup }
-import ./steps { aim, factory_rows, slide, table_rows, touch }
+import ./steps { aim, enter, factory_rows, find, open_phone, slide, table_rows, touch }
 
 with test_tabs
 
@@ -158,4 +158,61 @@ test "a press that enters a lower limit drags no point, since the rows have chan
   aim(tab, 60.0, 40.0)
   tab.pointer_up()
   expect table_rows(tab) == ["1 30 25 28 25", "2 70 58 68 58", "3 85 100 83 100"]
+}
+
+fn selected_point(tab: BrowserTab) -> Text { tab.name_of(css(".knob.selected")) }
+
+fn phone_with_finds_table() -> BrowserTab {
+  tab = open_phone()
+  find(tab)
+  expect table_rows(tab) == ["1 75 20 65 20", "2 85 55 75 55", "3 90 55 80 55", "4 95 100 85 100"]
+  tab.tap("Rising")
+  tab
+}
+
+test "on a phone, a tap in the middle of one of Find's points selects it for Remove" {
+  set_time_limit(120s)
+  tab = phone_with_finds_table()
+  touch(tab, 85.0, 55.0)
+  tab.finger_up()
+  tab.tap("Remove the point")
+  expect table_rows(tab) == ["1 75 20 65 20", "2 90 55 80 55", "3 95 100 85 100"]
+}
+
+test "on a phone, a finger in the middle of one of Find's points drags it" {
+  set_time_limit(120s)
+  tab = phone_with_finds_table()
+  touch(tab, 85.0, 55.0)
+  slide(tab, 85.0, 45.0)
+  tab.finger_up()
+  expect table_rows(tab)[1..3] == ["2 85 45 75 55", "3 90 55 80 55"]
+}
+
+test "on a phone, a point that's just been added can be dragged" {
+  set_time_limit(120s)
+  tab = open_phone()
+  tab.tap("Rising")
+  touch(tab, 30.0, 25.0)
+  tab.finger_up()
+  tab.tap("Add a point")
+  touch(tab, 35.0, 26.0)
+  slide(tab, 35.0, 36.0)
+  tab.finger_up()
+  expect table_rows(tab)[1..3] == ["2 35 36 33 36", "3 40 36 38 36"]
+}
+
+test "a click just beside a point's middle selects it, though the next is one degree away" {
+  set_time_limit(120s)
+  tab = open_tab("/")
+  tab.press_in("Rising point 2", "enter")
+  enter(tab, "Point's speed", "25")
+  enter(tab, "Point's temperature", "31")
+  aim(tab, 30.0 + 80.0 / tab.bounding_box(css("#curve-plot")).width, 25.0)
+  tab.pointer_down()
+  tab.pointer_up()
+  expect selected_point(tab) == "Rising point 1" and tab.value("Point's temperature") == "30"
+
+  // The keys go to the same point.
+  tab.press("left")
+  expect table_rows(tab)[..2] == ["1 29 25 28 25", "2 31 25 31 28"]
 }
