@@ -1,7 +1,11 @@
+import json
+import random
 import test_tabs { BrowserTab, css, open_blank_tab, open_tab }
+import ./curves { Row }
 import ./plain_model
+import ./samples { curves_of, row }
 import ./setup { Setup }
-import ./steps { aim, enter, factory_rows, find, open_phone, slide, table_rows, touch }
+import ./steps { aim, enter, factory_rows, find, open_phone, open_window, slide, table_rows, touch }
 
 with test_tabs
 
@@ -105,15 +109,16 @@ test "a temperature that's typed is kept when another point is pressed" {
   expect tab.value("Point's temperature") == "85"
 }
 
-fn pull_last_falling_point(tab: BrowserTab, by_finger: Bool) {
+// Presses at one place on the chart, and lets go at another, or at the same.
+fn stroke(tab: BrowserTab, from: (F64, F64), to: (F64, F64), by_finger: Bool) {
   if by_finger {
-    touch(tab, 83.0, 100.0)
-    slide(tab, 75.0, 100.0)
+    touch(tab, from.0, from.1)
+    if to != from { slide(tab, to.0, to.1) }
     tab.finger_up()
   } else {
-    aim(tab, 83.0, 100.0)
+    aim(tab, from.0, from.1)
     tab.pointer_down()
-    aim(tab, 75.0, 100.0)
+    if to != from { aim(tab, to.0, to.1) }
     tab.pointer_up()
   }
 }
@@ -139,7 +144,7 @@ test "an entry in any field and then a drag are two edits, with or without Enter
       tab.press_in("Falling point 3", "enter")
       tab.type(field, entry)
       if presses_enter { tab.press("enter") }
-      pull_last_falling_point(tab, by_finger)
+      stroke(tab, (83.0, 100.0), (75.0, 100.0), by_finger)
       expect table_rows(tab)[4] == "5 85 100 75 100"
       saves.push(tab.stored(:local, "setup"))
       for _ in 0..2 { tab.press_in("Factory", "ctrl+z") }
@@ -149,15 +154,35 @@ test "an entry in any field and then a drag are two edits, with or without Enter
   }
 }
 
-test "a press that enters a lower limit drags no point, since the rows have changed under it" {
+test "a press whose entry removes its point takes no other" {
+  set_time_limit(120s)
+  (by_finger, to) = (each(false, true), each((40.0, 28.0), (60.0, 40.0)))
   tab = open_tab("/")
   tab.type("Point limit", "3")
-  (degrees, percent) = each((40.0, 28.0), (85.0, 100.0))
-  aim(tab, degrees, percent)
-  tab.pointer_down()
-  aim(tab, 60.0, 40.0)
-  tab.pointer_up()
+  stroke(tab, (40.0, 28.0), to, by_finger)
   expect table_rows(tab) == ["1 30 25 28 25", "2 70 58 68 58", "3 85 100 83 100"]
+  expect selected_point(tab) == "Falling point 3"
+}
+
+test "a press whose entry removes other rows drags its own point" {
+  set_time_limit(120s)
+  by_finger = each(false, true)
+  tab = open_tab("/")
+  tab.type("Point limit", "3")
+  stroke(tab, (70.0, 58.0), (75.0, 50.0), by_finger)
+  expect table_rows(tab) == ["1 30 25 28 25", "2 75 50 68 58", "3 85 100 83 100"]
+}
+
+test "a press whose entry puts another point in its place selects the one that was there" {
+  set_time_limit(120s)
+  by_finger = each(false, true)
+  tab = open_tab("/")
+  tab.press_in("Rising point 2", "enter")
+  enter(tab, "Point's speed", "54")
+  tab.type("Point's temperature", "54")
+  stroke(tab, (54.0, 54.0), (54.0, 54.0), by_finger)
+  expect table_rows(tab)[1..3] == ["2 54 54 38 54", "3 55 54 52 54"]
+  expect selected_point(tab) == "Rising point 3"
 }
 
 fn selected_point(tab: BrowserTab) -> Text { tab.name_of(css(".knob.selected")) }
@@ -215,4 +240,66 @@ test "a click just beside a point's middle selects it, though the next is one de
   // The keys go to the same point.
   tab.press("left")
   expect table_rows(tab)[..2] == ["1 29 25 28 25", "2 31 25 31 28"]
+}
+
+// Twenty rows that are 1 to 3 degrees apart, with the two curves out of each other's reach.
+fn crowded_setup(seed: Int) -> Setup {
+  var dice = random.new(seed), degrees = 42, percent = 20
+  var rows = List<Row>()
+  for _ in 0..20 {
+    degrees += 1 + dice.below(3)
+    percent += dice.below(3)
+    rows.push(row((min(degrees, 81 + rows.size), percent), (degrees - 20, percent + 35)))
+  }
+
+  Setup { curves: curves_of(rows) }
+}
+
+// These are measured from the dots on screen, in pixels from the chart's corner.
+fn middles(tab: BrowserTab, side: Side) -> List<(F64, F64)> {
+  plot = tab.bounding_box(css("#curve-plot"))
+  tab.bounding_boxes(css(".knob.{side.name}"))
+    .map(it => (it.x + it.width / 2.0 - plot.x, it.y + it.height / 2.0 - plot.y))
+}
+
+fn point_taken_at(tab: BrowserTab, x: F64, y: F64, by_finger: Bool) -> Text {
+  if by_finger {
+    tab.finger_down(css("#curve-plot"), x, y)
+    tab.finger_up()
+  } else {
+    tab.point_at(css("#curve-plot"), x, y)
+    tab.pointer_down()
+    tab.pointer_up()
+  }
+
+  selected_point(tab)
+}
+
+test "a press anywhere within reach takes the curve's nearest point, or the cooler of two" {
+  set_time_limit(3m)
+  (width, by_finger) = each((390, true), (390, false), (1280, false))
+  tab = open_window(width, 900, by_finger)
+  tab.store(:local, "setup", json.encode(crowded_setup(width)))
+  var dice = random.new(width)
+  for side in Side.all {
+    dots = middles(tab, side)
+    reach = if by_finger { 19.0 } else if side == :falling { 16.0 } else { 8.0 }
+    for dot in dots {
+      (angle, away) = (dice.float() * 6.283, dice.float() * reach)
+      (x, y) = (dot.0 + away * angle.cos(), dot.1 + away * angle.sin())
+      distances = dots.map(it => (it.0 - x).hypot(it.1 - y))
+      nearest = distances.find_where(it => distances.all(other => it < other + 0.05))
+        else panic("one is nearest")
+      expect point_taken_at(tab, x, y, by_finger) == "{side.label} point {nearest + 1}"
+    }
+
+    for i in 1..dots.size {
+      (cooler, hotter) = (dots[i - 1], dots[i])
+      if (hotter.0 - cooler.0).hypot(hotter.1 - cooler.1) > 2.0 * reach { continue }
+      (x, y) = ((cooler.0 + hotter.0) / 2.0, (cooler.1 + hotter.1) / 2.0)
+      expect point_taken_at(tab, x, y, by_finger) == "{side.label} point {i}"
+    }
+  }
+
+  expect tab.is_disabled("Undo")
 }
