@@ -16,7 +16,7 @@
   touch-action: none;
 }
 
-.knob:active { cursor: grabbing }
+.knobs:active, .knobs:active .knob { cursor: grabbing }
 .knob.rising { --reach: 18px; --mark: 13px; --center: var(--tone); z-index: 3 }
 .knob.falling { --reach: 34px; --mark: 21px; --center: var(--card) }
 
@@ -29,11 +29,11 @@
   background: var(--center);
 }
 
-.knob:hover::before, .knob.selected::before {
+.knobs:hover .aimed::before, .knob.selected::before {
   box-shadow: 0 0 0 5px color-mix(in srgb, var(--tone) 28%, transparent);
 }
 
-.knob:is(:hover, :active, :focus-visible)::after {
+.knobs:is(:hover, :active) .aimed::after, .knob:focus-visible::after {
   content: attr(data-place);
   position: absolute;
   right: calc(50% + 8px);

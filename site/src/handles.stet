@@ -1,8 +1,12 @@
 // The points on the curve chart, which move by the pointer or by the arrow keys.
 import browser
 import page
-import ./curves { Handle, Point, Side, coolest, hottest }
+import ./curves { Handle, Point, Row, Side, coolest, hottest }
 import ./editor
+import ./entries
+
+// Distances that differ by less than this are equal, since a browser rounds its positions.
+const tie_pixels = 0.05
 
 // A place on the chart in degrees and percent, before it's rounded.
 data Place { degrees: F64, percent: F64 }
@@ -11,34 +15,66 @@ data Place { degrees: F64, percent: F64 }
 var pointer: Int? = none
 var offset = Place { degrees: 0.0, percent: 0.0 }
 
+// The point that a press would take, or has taken.
+var aimed: Handle? = none
+
+fn plot_box() -> page.Rect {
+  page.rect("#curve-plot") else panic("a handle is always in the plot")
+}
+
 fn place_of(event: PointerEvent) -> Place {
-  plot = page.rect("#curve-plot") else panic("a handle is always in the plot")
+  plot = plot_box()
   Place {
     degrees: F64(coolest) + F64(hottest - coolest) * (event.client_x - plot.x) / plot.width,
     percent: 100.0 - 100.0 * (event.client_y - plot.y) / plot.height,
   }
 }
 
-fn take_hold(handle: Handle, event: PointerEvent) {
-  if event.button != 0 or editor.is_dragging() or handle.index >= editor.curves.rows.size { return }
-  @pointer = event.id
-  row_count = editor.curves.rows.size
+// The browser picks the curve, by which knob is on top. A curve's knobs all have the same reach, so
+// the nearest of them is within it too. Of two that are as near, this gives the cooler.
+fn nearest(side: Side, rows: [Row], event: PointerEvent) -> Handle {
+  plot = plot_box()
+  distances = rows.map(row => {
+    point = row.point(side)
+    x = plot.x + plot.width * across(F64(point.degrees)) / 100.0
+    y = plot.y + plot.height * F64(100 - point.percent) / 100.0
+    (event.client_x - x).hypot(event.client_y - y)
+  })
 
-  // A field gives up what's typed in it only as it loses the focus, so that has to come first.
-  if document.query_selector("input:focus") is some(field) {
-    field.blur()
-    await next_draw()
+  index = distances.find_where(it => distances.all(other => it < other + tie_pixels))
+  Handle { side, index: index else panic("a curve has points") }
+}
+
+// `shown` has the rows as they were drawn, before the press took any entry.
+fn take_hold(side: Side, take shown: List<Row>, event: PointerEvent) {
+  if event.button != 0 or editor.is_dragging() { return }
+  var handle = nearest(side, shown, event)
+  @pointer = event.id
+  @aimed = none
+  entries.take_at_once()
+  await next_draw()
+  if not is_holding(event) { return }
+
+  // If the entry was a lower point limit, the row may have a new number, or be gone.
+  if editor.curves.rows.size != shown.size {
+    handle.index = editor.curves.rows.find(shown[handle.index]) else return
   }
 
-  // If that was a lower point limit, this row may now be another, or gone.
-  if not is_holding(event) or editor.curves.rows.size != row_count { return }
   (point, at) = (editor.curves.point(handle), place_of(event))
   @offset = Place {
     degrees: F64(point.degrees) - at.degrees,
     percent: F64(point.percent) - at.percent,
   }
 
+  @aimed = handle
+  focus(handle)
   editor.begin_drag(handle)
+}
+
+fn focus(handle: Handle) {
+  knob = document.query_selector(".knob.{handle.side.name}:nth-child({handle.index + 1})")
+    else panic("every point has a knob")
+  knob.focus(focus_visible: false, prevent_scroll: true)
 }
 
 fn is_holding(event: PointerEvent) -> Bool { @pointer == event.id }
@@ -84,17 +120,31 @@ pub fn across(degrees: F64) -> F64 {
 }
 
 pub view Handles() {
-  for side in Side.all {
-    for index, row in editor.curves.rows key index {
+  for side in Side.all { <Knobs side={side} rows={editor.curves.rows}/> }
+}
+
+// This hears the pointer for all of a curve's knobs, since the one on top may not be the nearest.
+view Knobs(side: Side, rows: [Row]) {
+  <div
+    class="knobs"
+    on.pointerdown={await take_hold(side, rows, event)}
+    on.pointermove={
+      if @pointer is none { @aimed = nearest(side, rows, event) } else { pull(event) }
+    }
+    on.pointerup={if let_go(event) { editor.finish_drag() }}
+    on.pointercancel={if let_go(event) { editor.cancel_drag() }}
+  >
+    for index, row in rows key index {
       <Knob handle={Handle { side, index }} point={row.point(side)}/>
     }
-  }
+  </div>
 }
 
 // The focus alone doesn't select a point, since Tab passes the others on its way to the fields.
 view Knob(handle: Handle, point: Point) {
   <button
     class="plain knob {handle.side.name}"
+    class.aimed={@aimed == handle}
     class.selected={editor.selected == handle}
     class.in-front={editor.selected.side == handle.side}
     aria-label="{handle.side.label} point {handle.index + 1}"
@@ -104,9 +154,5 @@ view Knob(handle: Handle, point: Point) {
     style.bottom="{point.percent}%"
     on.click={editor.select(handle)}
     on.keydown={nudge(handle, event)}
-    on.pointerdown={await take_hold(handle, event)}
-    on.pointermove={pull(event)}
-    on.pointerup={if let_go(event) { editor.finish_drag() }}
-    on.pointercancel={if let_go(event) { editor.cancel_drag() }}
   ></button>
 }
