@@ -303,3 +303,26 @@ test "a press anywhere within reach takes the curve's nearest point, or the cool
 
   expect tab.is_disabled("Undo")
 }
+
+test "with ten rows, a click that slips one pixel sideways only selects its point" {
+  set_time_limit(120s)
+
+  // Which of these the chart is tight at depends on whether the browser has a scroll bar.
+  tab = open_window(each(1137, 1152), 800, false)
+  enter(tab, "Point limit", "10")
+  for number in [4, 3, 2, 1, 1] {
+    tab.press_in("Rising point {number}", "enter")
+    tab.click("Add a point")
+  }
+
+  tab.click("Rising point 10")
+  (rows, plot) = (table_rows(tab), tab.bounding_box(css("#curve-plot")))
+  expect rows[..4] == ["1 30 25 28 25", "2 32 25 30 25", "3 35 26 33 26", "4 40 28 38 28"]
+  (x, y) = middles(tab, :rising)[0]
+  tab.point_at(css("#curve-plot"), x, y)
+  tab.pointer_down()
+  tab.point_at(css("#curve-plot"), x + 1.0, y)
+  tab.pointer_up()
+  expect table_rows(tab) == rows and selected_point(tab) == "Rising point 1"
+  expect tab.bounding_box(css("#curve-plot")) == plot
+}
