@@ -1,11 +1,13 @@
 import json
 import random
-import test_tabs { BrowserTab, css, open_blank_tab, open_tab }
+import test_tabs { BoundingBox, BrowserTab, css, open_blank_tab, open_tab }
 import ./curves { Row }
 import ./plain_model
 import ./samples { curves_of, row }
 import ./setup { Setup }
-import ./steps { aim, enter, factory_rows, find, open_phone, open_window, slide, table_rows, touch }
+import ./steps {
+  aim, enter, factory_rows, find, open_phone, open_window, open_with, slide, table_rows, touch,
+}
 
 with test_tabs
 
@@ -325,4 +327,43 @@ test "with ten rows, a click that slips one pixel sideways only selects its poin
   tab.pointer_up()
   expect table_rows(tab) == rows and selected_point(tab) == "Rising point 1"
   expect tab.bounding_box(css("#curve-plot")) == plot
+}
+
+test "at any width of window, the chart has the same place and size whichever point is selected" {
+  set_time_limit(3m)
+  tab = open_with(crowded_setup(0))
+  widths = List.filled_by(225, i => 280 + i * 5)
+  var first_boxes = List<BoundingBox>()
+  for point in ["Rising point 1", "Falling point 20"] {
+    tab.press_in(point, "enter")
+    for i, width in widths {
+      tab.resize(width, 3600)
+      box = tab.bounding_box(css("#curve-plot"))
+      if first_boxes.size == i { first_boxes.push(box) }
+      expect (width, box) == (width, first_boxes[i])
+    }
+  }
+}
+
+test "whatever becomes of the chart, a held point goes only as far as the pointer does" {
+  set_time_limit(120s)
+  tab = open_tab("/")
+  before = tab.bounding_box(css("#curve-plot"))
+  (x, y) = middles(tab, :rising)[2]
+  tab.point_at(css("#curve-plot"), x, y)
+  tab.pointer_down()
+  match each("narrower", "wider", "scrolled") {
+    "narrower" => tab.resize(900, 800)
+    "wider" => tab.resize(1600, 800)
+    else => tab.scroll_by(css(".knob.selected"), 0.0, 60.0)
+  }
+
+  after = tab.bounding_box(css("#curve-plot"))
+  expect after != before
+  (same_x, same_y) = (x + before.x - after.x, y + before.y - after.y)
+  tab.point_at(css("#curve-plot"), same_x + 1.0, same_y)
+  expect table_rows(tab) == factory_rows
+  tab.point_at(css("#curve-plot"), same_x + before.width / 16.0, same_y + before.height / 10.0)
+  tab.pointer_up()
+  expect table_rows(tab)[2] == "3 59 44 52 54"
 }
