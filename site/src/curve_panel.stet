@@ -75,7 +75,7 @@ view SelectedPoint() {
 
   <div class="row">
     <label class="inline">
-      <strong>"Point {@handle.index + 1}"</strong>
+      <strong>"Point " <span class="row-number">"{@handle.index + 1}"</span></strong>
       <input
         type="number"
         aria-label="Point's temperature"

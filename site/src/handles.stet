@@ -8,26 +8,19 @@ import ./entries
 // Distances that differ by less than this are equal, since a browser rounds its positions.
 const tie_pixels = 0.05
 
-// A place on the chart in degrees and percent, before it's rounded.
-data Place { degrees: F64, percent: F64 }
+// How things stood as a point was taken. A drag is measured from this, and not against the chart,
+// which may move or change size under a pointer that's still.
+data Grip { point: Point, press: PointerEvent, plot: page.Rect }
 
-// The pointer that has hold of a point, and how far the point's middle is from that pointer.
+// The pointer that's down on a point.
 var pointer: Int? = none
-var offset = Place { degrees: 0.0, percent: 0.0 }
+var grip: Grip? = none
 
 // The point that a press would take, or has taken.
 var aimed: Handle? = none
 
 fn plot_box() -> page.Rect {
   page.rect("#curve-plot") else panic("a handle is always in the plot")
-}
-
-fn place_of(event: PointerEvent) -> Place {
-  plot = plot_box()
-  Place {
-    degrees: F64(coolest) + F64(hottest - coolest) * (event.client_x - plot.x) / plot.width,
-    percent: 100.0 - 100.0 * (event.client_y - plot.y) / plot.height,
-  }
 }
 
 // The browser picks the curve, by which knob is on top. A curve's knobs all have the same reach, so
@@ -60,12 +53,7 @@ fn take_hold(side: Side, take shown: List<Row>, event: PointerEvent) {
     handle.index = editor.curves.rows.find(shown[handle.index]) else return
   }
 
-  (point, at) = (editor.curves.point(handle), place_of(event))
-  @offset = Place {
-    degrees: F64(point.degrees) - at.degrees,
-    percent: F64(point.percent) - at.percent,
-  }
-
+  @grip = Grip { point: editor.curves.point(handle), press: event, plot: plot_box() }
   @aimed = handle
   focus(handle)
   editor.begin_drag(handle)
@@ -81,10 +69,12 @@ fn is_holding(event: PointerEvent) -> Bool { @pointer == event.id }
 
 fn pull(event: PointerEvent) {
   if not is_holding(event) { return }
-  at = place_of(event)
+  Grip { point, press, plot } = @grip else return
+  hotter = F64(hottest - coolest) * (event.client_x - press.client_x) / plot.width
+  faster = 100.0 * (press.client_y - event.client_y) / plot.height
   editor.drag_to(Point {
-    degrees: (at.degrees + @offset.degrees).round().to_int_clamped(coolest, hottest),
-    percent: (at.percent + @offset.percent).round().to_int_clamped(0, 100),
+    degrees: (F64(point.degrees) + hotter).round().to_int_clamped(coolest, hottest),
+    percent: (F64(point.percent) + faster).round().to_int_clamped(0, 100),
   })
 }
 
