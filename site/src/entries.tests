@@ -193,3 +193,25 @@ test "a field's arrow steps its own way, whichever way the entry before it moves
 
   expect tab.bounding_box("Room (°C)") == box
 }
+
+test "Ctrl+Z in the limit's field brings the rows back, and Ctrl+Shift+Z removes them again" {
+  tab = open_tab("/")
+  enter(tab, "Point limit", "3")
+  tab.press("ctrl+z")
+  expect tab.value("Point limit") == "8" and table_rows(tab) == factory_rows
+  tab.press("ctrl+shift+z")
+  expect tab.value("Point limit") == "3" and table_rows(tab).size == 3
+  tab.press("ctrl+z")
+  tab.press("tab")
+  expect tab.value("Point limit") == "8" and table_rows(tab) == factory_rows
+}
+
+test "Ctrl+Z on a limit that's still waiting leaves the stall speed before it alone" {
+  tab = open_tab("/")
+  enter(tab, "Stall speed", "40")
+  tab.type("Point limit", "3")
+  tab.press("ctrl+z")
+  tab.press("tab")
+  expect tab.value("Point limit") == "8" and tab.value("Stall speed") == "40"
+  expect table_rows(tab) == ["1 30 40 28 40", "2 40 40 38 40"] + factory_rows[2..]
+}
