@@ -1,8 +1,8 @@
 // What becomes of an entry that's been typed, and not yet taken.
 import test_tabs { BrowserTab, css, open_tab, wait }
 import ./steps {
-  ceiling_field, enter, factory_rows, find_button, notices, open_phone, open_window, round_button,
-  table_rows, table_warnings, widen_button,
+  ceiling_field, enter, factory_rows, find_button, notices, number_entries, open_phone, open_window,
+  round_button, table_rows, table_warnings, widen_button,
 }
 
 with test_tabs
@@ -214,4 +214,57 @@ test "Ctrl+Z on a limit that's still waiting leaves the stall speed before it al
   tab.press("tab")
   expect tab.value("Point limit") == "8" and tab.value("Stall speed") == "40"
   expect table_rows(tab) == ["1 30 40 28 40", "2 40 40 38 40"] + factory_rows[2..]
+}
+
+// The whole setup, as it's saved and as the fields show it.
+fn setup_and_fields(tab: BrowserTab) -> (Text?, List<Text>) {
+  (tab.stored(:local, "setup"), number_entries.map(((field, _)) => tab.value(field)))
+}
+
+test "in any field, the keys undo and redo the page's edits, unless some text is waiting" {
+  set_time_limit(120s)
+  index = each(0..number_entries.size)
+  (field, entry) = number_entries[index]
+  tab = open_window(1280, 800, false)
+  tab.click("03:00, Idle")
+  before = setup_and_fields(tab)
+  enter(tab, field, entry)
+  after = setup_and_fields(tab)
+  expect after.0 != before.0
+
+  // Text that's waiting may be good, out of range or blank, and Enter may have been refused for it.
+  for (typed, is_refused) in [("999", true), ("", false), (before.1[index], false)] {
+    tab.type(field, typed)
+    if is_refused { tab.press("enter") }
+    tab.press("ctrl+z")
+    expect setup_and_fields(tab) == after
+  }
+
+  tab.press("ctrl+z")
+  expect setup_and_fields(tab) == before and tab.is_focused(field)
+  tab.type(field, "7")
+  tab.press("ctrl+shift+z")
+  expect setup_and_fields(tab).0 == before.0 and tab.value(field) == "7"
+  tab.press("ctrl+z")
+  tab.press("ctrl+shift+z")
+  expect setup_and_fields(tab) == after
+
+  // The browser reports an entry only if it differs from what it thinks the field held.
+  tab.type(field, "7")
+  for _ in 0..2 { tab.press("ctrl+z") }
+  enter(tab, field, entry)
+  expect setup_and_fields(tab) == after
+  tab.press("tab")
+  expect setup_and_fields(tab) == after
+}
+
+test "Ctrl+Z in a point's field can take its row away, and Ctrl+Shift+Z bring it back" {
+  tab = open_tab("/")
+  tab.press_in("Rising point 5", "enter")
+  tab.click("Add a point")
+  tab.press_in("Rising point 6", "enter")
+  tab.press_in("Point's speed", "ctrl+z")
+  expect table_rows(tab) == factory_rows and tab.is_focused("Point's speed")
+  tab.press("ctrl+shift+z")
+  expect table_rows(tab).size == 6
 }

@@ -6,7 +6,7 @@ import ./plain_model
 import ./samples { curves_of, row }
 import ./setup { Setup }
 import ./steps {
-  aim, enter, factory_rows, find, open_phone, open_window, open_with, slide, table_rows, touch,
+  aim, enter, factory_rows, find, number_entries, open_phone, open_window, open_with, slide, table_rows, touch,
 }
 
 with test_tabs
@@ -129,18 +129,8 @@ test "an entry in any field and then a drag are two edits, with or without Enter
   set_time_limit(120s)
   by_finger = each(false, true)
   tab = open_tab("/")
-  entries = [
-    ("Stall speed", "35"),
-    ("Point limit", "6"),
-    ("Point's temperature", "45"),
-    ("Point's speed", "56"),
-    ("Chip's full power (W)", "65"),
-    ("Room (°C)", "28"),
-    ("Fan is loud from (%)", "45"),
-    ("Temperature ceiling (°C)", "80"),
-  ]
-  expect tab.count(css("input[type=number]")) == entries.size
-  for (field, entry) in entries {
+  expect tab.count(css("input[type=number]")) == number_entries.size
+  for (field, entry) in number_entries {
     var saves = List<Text?>()
     for presses_enter in [true, false] {
       tab.press_in("Falling point 3", "enter")

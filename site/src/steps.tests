@@ -72,6 +72,18 @@ pub const find_button = "Find a quiet table"
 pub const round_button = "Round speeds to fives"
 pub const widen_button = "Widen the gap until it's calm"
 
+// Every number field, with an entry that changes a new page.
+pub const number_entries: List<(Text, Text)> = [
+  ("Stall speed", "35"),
+  ("Point limit", "6"),
+  ("Point's temperature", "45"),
+  ("Point's speed", "56"),
+  ("Chip's full power (W)", "65"),
+  ("Room (°C)", "28"),
+  ("Fan is loud from (%)", "45"),
+  ("Temperature ceiling (°C)", "80"),
+]
+
 pub fn says_searching(tab: BrowserTab) -> Bool { tab.is_visible("Searching for a quiet table…") }
 
 pub fn find(tab: BrowserTab) {
