@@ -26,8 +26,8 @@ fn commands() -> List<shortcuts.Command<Shortcut>> {
 
 fn run(shortcut: Shortcut) {
   match shortcut {
-    :undo => editor.step_back()
-    :redo => editor.step_forward()
+    :undo => if entries.is_waiting() { entries.discard() } else { editor.step_back() }
+    :redo => if not entries.is_waiting() { editor.step_forward() }
     :cancel_drag => editor.cancel_drag()
   }
 }
@@ -35,7 +35,13 @@ fn run(shortcut: Shortcut) {
 view Page() {
   var listener = shortcuts.Listener()
 
-  <main on.mount={entries.watch_presses()} on.keydown={if @listener.press(event, commands()) is some(shortcut) { run(shortcut) }}>
+  // The listener would leave a field's undo to the browser, which knows only of text.
+  fn hear(key: KeyEvent) {
+    shortcut = @listener.press(KeyEvent { ..key, in_text_field: false }, commands()) else return
+    run(shortcut)
+  }
+
+  <main on.mount={entries.watch_presses()} on.keydown={hear(event)}>
     <header class="bar full">
       <hgroup>
         <h1>"Quiet Fan Curve"</h1>

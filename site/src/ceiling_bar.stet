@@ -12,6 +12,7 @@ pub view CeilingBar() {
           min="60"
           max="95"
           value={editor.current.ceiling}
+          data-taken={editor.current.ceiling}
           on.change={editor.change(it => it.ceiling = value)}
         />
       </label>

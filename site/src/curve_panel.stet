@@ -35,6 +35,7 @@ view Limits() {
         min="0"
         max="100"
         value={editor.curves.stall}
+        data-taken={editor.curves.stall}
         on.change={editor.set_stall(value)}
       />
       "%"
@@ -47,6 +48,7 @@ view Limits() {
         min={fewest_points}
         max={most_points}
         value={editor.curves.limit}
+        data-taken={editor.curves.limit}
         on.change={editor.set_limit(value)}
       />
       "for each curve"
@@ -82,6 +84,7 @@ view SelectedPoint() {
         min={coolest}
         max={hottest}
         value={@point.degrees}
+        data-taken={@point.degrees}
         on.change={editor.move(@handle, Point { ..@point, degrees: value })}
       />
       "°C"
@@ -93,6 +96,7 @@ view SelectedPoint() {
         min="0"
         max="100"
         value={@point.percent}
+        data-taken={@point.percent}
         on.change={editor.set_speed(@handle, value)}
       />
       "%"

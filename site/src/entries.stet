@@ -14,6 +14,29 @@ fn focused_field() -> HTMLInputElement? {
   (try document.query_selector("input[type=number]:focus")).as<HTMLInputElement>()
 }
 
+// Each number field has the setup's own value in this attribute.
+fn taken_text(field: HTMLInputElement) -> Text {
+  field.get_attribute("data-taken") else panic("a number field has no data-taken")
+}
+
+pub fn is_waiting() -> Bool {
+  field = focused_field() else return false
+  field.value.to_float() != taken_text(field).to_float()
+}
+
+// The browser's undo could go on to text that's been taken, even in another field. This types the
+// value back, since after an assignment the browser may fail to report the next entry.
+pub fn discard() {
+  field = focused_field() else return
+  field.select()
+  _ = document.exec_command(:insert_text, taken_text(field))
+
+  // If Enter was refused, the field is marked as wrong until it's left.
+  field.blur()
+  field.focus()
+  field.select()
+}
+
 fn take_entry() {
   if focused_field() is some(field) { field.blur() }
 }

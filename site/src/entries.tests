@@ -237,7 +237,7 @@ test "in any field, the keys undo and redo the page's edits, unless some text is
     tab.type(field, typed)
     if is_refused { tab.press("enter") }
     tab.press("ctrl+z")
-    expect setup_and_fields(tab) == after
+    expect setup_and_fields(tab) == after and tab.count(css("input:invalid")) == 0
   }
 
   tab.press("ctrl+z")

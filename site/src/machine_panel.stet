@@ -16,6 +16,7 @@ pub view MachinePanel() {
           min="10"
           max="400"
           value={@machine.watts}
+          data-taken={@machine.watts}
           on.change={editor.change(it => it.machine.watts = value)}
         />
       </label>
@@ -32,6 +33,7 @@ pub view MachinePanel() {
           min="5"
           max="45"
           value={@machine.room}
+          data-taken={@machine.room}
           on.change={editor.change(it => it.machine.room = value)}
         />
       </label>
@@ -42,6 +44,7 @@ pub view MachinePanel() {
           min="1"
           max="100"
           value={editor.current.loud}
+          data-taken={editor.current.loud}
           on.change={editor.change(it => it.loud = value)}
         />
       </label>
