@@ -74,7 +74,9 @@ pub view ControllerTable() {
     <p class="hint">
       "For a controller that draws straight lines between points, speeds up by the rising curve "
       "and slows down by the falling one. The point limit counts rows, so it's for each curve. "
-      "The heat model is a rough one, so watch your real temperatures after you enter this."
+      "The heat model is a rough one, so watch your real temperatures after you enter this. "
+      "The replay uses every whole percentage between points. "
+      "A controller that only runs at multiples of 5 may hunt with this table."
     </p>
   </section>
 }
