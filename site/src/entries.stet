@@ -1,6 +1,7 @@
 // An entry waits in its field until Enter, or until the focus leaves. Taking it can move anything
 // on the page, since warnings come and go, so it mustn't move a control in the middle of a click.
 import browser
+import widgets/toasts
 
 // A press that began while a field had the focus. Its `top` is where the control was then.
 data Press { control: HTMLElement, top: F64 }
@@ -37,6 +38,11 @@ pub fn discard() {
   field.select()
 }
 
+fn is_refused(field: HTMLInputElement) -> Bool {
+  faults = field.validity
+  field.value.is_empty() or faults.range_underflow or faults.range_overflow or faults.step_mismatch
+}
+
 fn take_entry() {
   if focused_field() is some(field) { field.blur() }
 }
@@ -45,6 +51,15 @@ fn take_entry() {
 // entry had moved under the finger, so it's dropped.
 pub fn take_at_once() {
   @is_press_spent = true
+
+  // Stet clears and explains a refused entry only if it's the person who leaves the field.
+  if focused_field() is some(field) and is_refused(field) {
+    name = field.aria_label else field.closest("label")?.text_content else ""
+    why = field.validation_message
+    if not why.is_empty() { toasts.show("{name.trim()}: {why}", kind: :warning) }
+    discard()
+  }
+
   take_entry()
 }
 
@@ -63,10 +78,12 @@ fn forget_press() {
   if @pending.take() is some(press) { press.control.style.set_property("translate", none) }
 }
 
-// Preventing the default leaves the focus where it is, and a select shut. An input needs it.
+// Preventing the default leaves the focus where it is, and a select shut. An input needs its
+// default, and a refused entry moves nothing.
 fn begin_click(event: MouseEvent) {
   if @is_press_spent { event.prevent_default() }
-  if @is_press_spent or event.button != 0 or focused_field() is none { return }
+  field = focused_field() else return
+  if @is_press_spent or event.button != 0 or is_refused(field) { return }
   target = event.target?.as<browser.Element>() else return
   control = target.closest("button, label, input, select")?.as<HTMLElement>() else return
   if control.matches("select") and not control.supports("showPicker") { return }

@@ -268,3 +268,29 @@ test "Ctrl+Z in a point's field can take its row away, and Ctrl+Shift+Z bring it
   tab.press("ctrl+shift+z")
   expect table_rows(tab).size == 6
 }
+
+test "an entry that's refused gives way, with a notice unless it's blank, and the press acts" {
+  set_time_limit(120s)
+  (by_finger, control) = (each(false, true), each("Rising", "Falling point 5"))
+  tab = open_tall_window(by_finger)
+  for entry in ["", "46"] {
+    tab.press_in("Falling point 3", "enter")
+    tab.type("Room (°C)", entry)
+    press(tab, control, by_finger)
+    expect tab.value("Room (°C)") == "22"
+    expect tab.has_text(css("body"), "Room (°C): ") == (entry == "46")
+    expect tab.value("Point's temperature") == if control == "Rising" { "54" } else { "83" }
+  }
+}
+
+test "a button acts though the notice of a refused entry appears on top of it" {
+  set_time_limit(120s)
+  by_finger = each(false, true)
+  tab = open_window(390, 800, by_finger)
+  tab.type("Stall speed", "101")
+  before = tab.bounding_box("Remove the point")
+  tab.resize(390, (before.y + before.height + 20.0).to_int_clamped(0, 2000))
+  press(tab, "Remove the point", by_finger)
+  expect table_rows(tab).size == 4 and tab.value("Stall speed") == "20"
+  expect tab.bounding_box(css("#notices p")).overlaps(tab.bounding_box("Remove the point"))
+}
