@@ -55,14 +55,17 @@ fn take_hold(side: Side, take shown: List<Row>, event: PointerEvent) {
 
   @grip = Grip { point: editor.curves.point(handle), press: event, plot: plot_box() }
   @aimed = handle
-  focus(handle)
+  focus(handle, by_key: false)
   editor.begin_drag(handle)
 }
 
-fn focus(handle: Handle) {
+// A knob keeps its ring, or its lack of one, until it loses the focus.
+fn focus(handle: Handle, by_key: Bool) {
   knob = document.query_selector(".knob.{handle.side.name}:nth-child({handle.index + 1})")
     else panic("every point has a knob")
-  knob.focus(focus_visible: false, prevent_scroll: true)
+  if by_key and knob.matches(":focus-visible") { return }
+  knob.blur()
+  knob.focus(focus_visible: by_key, prevent_scroll: true)
 }
 
 fn is_holding(event: PointerEvent) -> Bool { @pointer == event.id }
@@ -97,6 +100,7 @@ fn nudge(handle: Handle, event: KeyEvent) {
   (right, up) = direction(event.key) else return
   event.prevent_default()
   editor.select(handle)
+  focus(handle, by_key: true)
   stride = if event.shift { 5 } else { 1 }
   point = editor.curves.point(handle)
   degrees = (point.degrees + right * stride).clamp(coolest, hottest)

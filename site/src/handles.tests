@@ -6,7 +6,8 @@ import ./plain_model
 import ./samples { curves_of, row }
 import ./setup { Setup }
 import ./steps {
-  aim, enter, factory_rows, find, number_entries, open_phone, open_window, open_with, slide, table_rows, touch,
+  aim, enter, factory_rows, find, number_entries, open_phone, open_window, open_with, slide,
+  table_rows, touch,
 }
 
 with test_tabs
@@ -356,4 +357,16 @@ test "whatever becomes of the chart, a held point goes only as far as the pointe
   tab.point_at(css("#curve-plot"), same_x + before.width / 16.0, same_y + before.height / 10.0)
   tab.pointer_up()
   expect table_rows(tab)[2] == "3 59 44 52 54"
+}
+
+test "a point shows its place while it's aimed at, and once the keys move it" {
+  set_time_limit(120s)
+  tab = open_tab("/")
+  aim(tab, 54.0, 54.0)
+  expect tab.name_of(css(".knobs:hover .aimed")) == "Rising point 3"
+  tab.pointer_down()
+  tab.pointer_up()
+  expect tab.count(css(":focus-visible")) == 0
+  tab.press("up")
+  expect tab.name_of(css(".knob:focus-visible")) == "Rising point 3"
 }
