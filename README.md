@@ -85,15 +85,17 @@ the lowest resting speed, then the narrowest gap.
   its average is lower.
 
 One search runs at a time, and the page stays usable. Cancel ends it with no result. So does
-beginning a drag, or any change to the setup, even by Undo or from another tab. Find does nothing
-while a search is running, and during a drag it drops the drag. The longest search replays about 800
-days, which takes a few seconds. It runs in a worker, and the page says so if that can't be loaded.
+pressing a point, even if the point doesn't move, or any change to the setup, even by Undo or from
+another tab. Find does nothing while a search is running, and during a drag it drops the drag. The
+longest search replays about 800 days, which takes a few seconds. It runs in a worker, and the page
+says so if that can't be loaded.
 
 ## Rounding the speeds
 
 **Round speeds to fives** puts the speed of every point, on both curves, at the nearest multiple of
 5. No temperature changes, and no row comes or goes. It acts once: later edits, presets and Find
-still give any whole percentage, and so do the lines between points.
+still give any whole percentage, and so do the lines between points. The note under the table
+always says, on paper too, that a controller which only runs at multiples of 5 may hunt with it.
 
 - **A speed is never rounded into the stall zone.** Where the nearest multiple is between off and
   the stall speed, it goes up to the next. With a stall speed of 22%, a point at 22% becomes 25%.
@@ -101,6 +103,27 @@ still give any whole percentage, and so do the lines between points.
 - It's one step of Undo, and ends a search. Its notice warns as Widen's does.
 - If there's nothing to round, it says so. Undo gains no step, and a search goes on.
 - During a drag it drops the drag first, even if there's then nothing to round.
+
+## Pressing and typing
+
+**A press acts on the control or the point that was pressed, after what's been typed is taken.** It
+acts once, by mouse or by finger, wherever the entry moves that control. If the entry removes or
+disables it, nothing more happens.
+
+- A band's Replay follows its band through an entry: the one that overlaps it, or else one with the
+  same load. A point follows its row through a lower limit.
+- An entry that isn't a whole number in range is dropped, and the press still acts.
+- Where the curves are close, a mouse gets the rising point's dot, or the falling point's ring
+  around it, and a finger gets the selected curve. Of that curve's points, a press takes the one
+  whose middle is nearest, and on a tie the cooler.
+
+**No point moves unless it's moved, or a rule pushes it.** A held point goes only as far as the
+pointer does, even if the page scrolls or the window is resized. Selecting a point doesn't move or
+resize the chart.
+
+**Ctrl+Z and Ctrl+Shift+Z are Undo and Redo, in a number field too,** unless text is waiting there,
+which is when the field shows anything but the setup's own number. Then Ctrl+Z puts that number
+back, Ctrl+Shift+Z does nothing, and the setup doesn't change.
 
 ## The rules that it keeps
 
@@ -180,6 +203,10 @@ generated curves, computers and hours. It also checks the page's headline, tick 
 notices of Widen and of rounding, on generated curves, computers and ceilings, and Find's answer on
 ten minutes of work. Tests check which speed the sound is given, but not how it sounds.
 
+All of "Pressing and typing" is **only tested**, in Chromium, where touch is emulated. Each kind of
+control is pressed after an entry that moves it, and has to leave the page as it does after Enter.
+Presses all round a crowded table's points are checked against the dots on screen.
+
 A saved setup and a preset are **checked at run time** against the table's rules, as they're loaded.
 So is that the setup on screen is the one that was searched, before Find acts on its answer.
 
@@ -224,8 +251,8 @@ It's all in site/src.
 | | |
 |-|-|
 | Rules | curves, controller, printout, presets, setup |
-| The replay | workload, heat, replay, hunting, report, calming, quieting, timeline, words |
-| State | editor, results, finder, player |
+| The replay | workload, heat, replay, hunting, report, calming, quieting, listing, timeline, words |
+| State | editor, entries, results, finder, player |
 | Views | app, and the rest |
 
 It uses Stet's look, icons, toasts, shortcuts, extra/undo and extra/data_table. It leaves out
