@@ -29,6 +29,7 @@ pub fn is_waiting() -> Bool {
 // value back, since after an assignment the browser may fail to report the next entry.
 pub fn discard() {
   field = focused_field() else return
+  (left, top) = (window.scroll_x, window.scroll_y)
   field.select()
   _ = document.exec_command(:insert_text, taken_text(field))
 
@@ -36,6 +37,9 @@ pub fn discard() {
   field.blur()
   field.focus()
   field.select()
+
+  // Typing brings the field into view, which would take the chart from under a press.
+  window.scroll_to(left, top)
 }
 
 fn is_refused(field: HTMLInputElement) -> Bool {

@@ -294,3 +294,15 @@ test "a button acts though the notice of a refused entry appears on top of it" {
   expect table_rows(tab).size == 4 and tab.value("Stall speed") == "20"
   expect tab.bounding_box(css("#notices p")).overlaps(tab.bounding_box("Remove the point"))
 }
+
+test "pressing a point doesn't scroll to a field whose entry is refused" {
+  set_time_limit(120s)
+  tab = open_tab("/")
+  tab.type("Room (°C)", "-1")
+  tab.hover("Rising point 1")
+  plot = tab.bounding_box(css("#curve-plot"))
+  tab.pointer_down()
+  tab.pointer_up()
+  expect tab.bounding_box(css("#curve-plot")) == plot and tab.is_visible("Point 1")
+  expect tab.value("Room (°C)") == "22" and tab.is_disabled("Undo")
+}
