@@ -3,8 +3,8 @@
 import browser
 import widgets/toasts
 
-// A press that began while a field had the focus. Its `top` is where the control was then.
-data Press { control: HTMLElement, top: F64 }
+// A press that began while a field had the focus. An input's `top` is where it was then.
+type Press = on_input(input: HTMLElement, top: F64) | on_other(control: HTMLElement)
 
 var pending: Press? = none
 
@@ -79,7 +79,7 @@ pub fn watch_presses() {
 
 fn forget_press() {
   @is_press_spent = false
-  if @pending.take() is some(press) { press.control.style.set_property("translate", none) }
+  if @pending.take() is some(:on_input(input, _)) { input.style.set_property("translate", none) }
 }
 
 // Preventing the default leaves the focus where it is, and a select shut. An input needs its
@@ -90,25 +90,28 @@ fn begin_click(event: MouseEvent) {
   if @is_press_spent or event.button != 0 or is_refused(field) { return }
   target = event.target?.as<browser.Element>() else return
   control = target.closest("button, label, input, select")?.as<HTMLElement>() else return
-  if control.matches("select") and not control.supports("showPicker") { return }
-  @pending = Press { control, top: control.get_bounding_client_rect().top }
-  if not control.matches("input") { event.prevent_default() }
+  if control.matches("input") {
+    @pending = :on_input(control, control.get_bounding_client_rect().top)
+  } else if not control.matches("select") or control.supports("showPicker") {
+    @pending = :on_other(control)
+    event.prevent_default()
+  }
 }
 
 // So a pressed input takes the focus at once, and the entry may move it. It's shown where it was
 // until it's let go, or the browser would pick the wrong one of its arrows.
 fn hold_still() {
-  Press { control, top } = @pending else return
-  if not control.matches("input:focus") { return }
-  control.style.set_property("translate", "0 {top - control.get_bounding_client_rect().top}px")
+  if @pending is some(:on_input(input, top)) and input.matches(":focus") {
+    input.style.set_property("translate", "0 {top - input.get_bounding_client_rect().top}px")
+  }
 }
 
 // By now the browser has settled which control gets the click, and it sends that next, unless the
 // entry removes or disables the control.
 fn end_click() {
-  Press { control, .. } = @pending else return
+  press = @pending else return
   forget_press()
-  if control.matches("input") { return }
+  :on_other(control) = press else return
   take_entry()
   control.focus(focus_visible: false, prevent_scroll: true)
   if control.as<HTMLSelectElement>() is some(select) { select.show_picker() }
