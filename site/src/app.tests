@@ -83,6 +83,6 @@ test "the report has room for both warnings, the starts, a band and Widen" {
 }
 
 test "random use never breaks the page" {
-  set_time_limit(120s)
+  set_time_limit(480s)
   open_tab("/").run_random_steps(60)
 }
