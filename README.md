@@ -204,8 +204,9 @@ notices of Widen and of rounding, on generated curves, computers and ceilings, a
 ten minutes of work. Tests check which speed the sound is given, but not how it sounds.
 
 All of "Pressing and typing" is **only tested**, in Chromium, where touch is emulated. Each kind of
-control is pressed after an entry that moves it, and has to leave the page as it does after Enter.
-Presses all round a crowded table's points are checked against the dots on screen.
+control is pressed after an entry that makes a warning come or go, and has to leave the page as it
+does after Enter. Presses all round a crowded table's points are checked against the dots on screen.
+Print is pressed too, but no test sees the browser's dialog open.
 
 A saved setup and a preset are **checked at run time** against the table's rules, as they're loaded.
 So is that the setup on screen is the one that was searched, before Find acts on its answer.
