@@ -9,7 +9,8 @@ import ./presets { Preset }
 import ./samples { curves_of, row }
 import ./setup { Ceiling, LoudSpeed, Setup }
 import ./steps {
-  has_tick, headline, notices, open_with, report_warnings, round_button, table_warnings,
+  has_tick, headline, notice_count, notices, open_with, report_warnings, round_button,
+  table_warnings, widen_button,
 }
 import ./words { time_spent }
 import ./workload { Load }
@@ -43,7 +44,7 @@ fn expect_an_honest_page(given: Setup) {
   expect has_tick(tab) == (day.peak <= given.ceiling and bands == 0 and worst_hour < 6)
   expect headline(tab) == plain_model.headline(given)
   expect tab.count(css(".verdict li")) == bands
-  expect tab.is_visible("Widen the gap until it's calm") == (bands > 0)
+  expect tab.is_visible(widen_button) == (bands > 0)
 
   report = tab.texts(css(".verdict"))[0]
   expect report.contains("The fan starts") == (starts > 0)
@@ -128,7 +129,7 @@ fn expect_announced(button: Str, notice: Str, given: Setup, changed: Setup) {
 
   tab = open_with(given)
   tab.click(button)
-  expect tab.count(css("[data-kind]")) == 1 and notices(tab, kind) == [expected]
+  expect notice_count(tab) == 1 and notices(tab, kind) == [expected]
   expect tab.stored(:local, "setup") == json.encode(changed)
 }
 
@@ -139,7 +140,7 @@ fn expect_an_honest_notice(given: Setup) {
 
   wider = Setup { ..given, curves: given.curves.widened(gap) }
   notice = "Widened the gap between the curves to {gap} °C."
-  expect_announced("Widen the gap until it's calm", notice, given, wider)
+  expect_announced(widen_button, notice, given, wider)
 }
 
 test "Widen warns just when the time spent loud is seen to rise, or there's no tick" (

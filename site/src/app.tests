@@ -1,7 +1,7 @@
 import test_tabs { css, open_tab }
 import ./plain_model { Figures }
 import ./setup { Setup }
-import ./steps { enter, report_warnings }
+import ./steps { enter, figures, report_warnings, widen_button }
 
 with test_tabs
 
@@ -20,7 +20,7 @@ test "the first screen reports the factory curves' day" {
     == Figures { peak: 82, loud: 10_630, off: 0, reversals: 3275 }
   tab = open_tab("/")
   expect tab.is_visible("The fan hunts in 2 bands")
-  expect tab.texts(css(".figure")) == ["82 °C", "2 h 57 min", "3,275", "None"]
+  expect figures(tab) == ["82 °C", "2 h 57 min", "3,275", "None"]
   expect tab.texts(css(".verdict li p")) == [
     "38–55 °C 2,631 reversals Office: swings by about 11% every 7 s",
     "69–82 °C 644 reversals Gaming: swings by about 14% every 14 s",
@@ -78,7 +78,7 @@ test "the report has room for both warnings, the starts, a band and Widen" {
   enter(tab, "Chip's full power (W)", "200")
   expect report_warnings(tab).size == 2 and tab.is_visible(css("#starts"))
   panel = tab.bounding_box(css(".verdict"))
-  widen = tab.bounding_box("Widen the gap until it's calm")
+  widen = tab.bounding_box(widen_button)
   expect widen.y + widen.height <= panel.y + panel.height
 }
 

@@ -1,6 +1,7 @@
 import test_tabs { css, open_tab }
 import ./steps {
-  ceiling_field, enter, has_tick, headline, notices, report_warnings, table_warnings,
+  ceiling_field, enter, factory_rows, has_tick, headline, notices, report_warnings, set_speed,
+  table_rows, table_warnings,
 }
 
 with test_tabs
@@ -18,8 +19,7 @@ const factory_csv = """
 test "the table that's shown is the one that's copied and downloaded" {
   tab = open_tab("/")
   expect tab.texts(css("th")) == ["Point", "Rising °C", "Rising %", "Falling °C", "Falling %"]
-  expect tab.texts(css("tbody tr"))
-    == ["1 30 25 28 25", "2 40 28 38 28", "3 54 54 52 54", "4 70 58 68 58", "5 85 100 83 100"]
+  expect table_rows(tab) == factory_rows
   tab.click("Copy")
   expect tab.copied() == factory_csv
   tab.click("Download")
@@ -30,7 +30,7 @@ test "a printout has the table alone" {
   tab = open_tab("/")
   expect tab.is_visible(css("#curve-plot")) and tab.is_visible("Print")
   tab.set_printing(true)
-  expect tab.texts(css("tbody tr")).size == 5
+  expect table_rows(tab).size == 5
   expect not tab.is_visible(css("#curve-plot")) and not tab.is_visible("Print")
 }
 
@@ -39,7 +39,7 @@ test "an edit reaches the table, the copy and the download" {
   tab.press_in("Falling point 2", "shift+up")
 
   // All five numbers differ, so no two columns could change places unnoticed.
-  expect tab.texts(css("tbody tr"))[1] == "2 40 28 38 33"
+  expect table_rows(tab)[1] == "2 40 28 38 33"
   tab.click("Copy")
   tab.click("Download")
   edited = factory_csv.replace("2,40,28,38,28", "2,40,28,38,33")
@@ -61,8 +61,7 @@ test "a table that overheats warns of it on screen, on paper, and as it's copied
     "Too hot: the chip sits at 100 °C and slows itself down for 2 h 56 min. It needs more cooling.",
   ]
   tab = open_tab("/")
-  tab.press_in("Falling point 5", "enter")
-  enter(tab, "Point's speed", "0")
+  set_speed(tab, "Falling point 5", "0")
   expect report_warnings(tab) == too_hot and table_warnings(tab) == too_hot
   expect headline(tab) == "The chip overheats" and not has_tick(tab)
   tab.set_printing(true)

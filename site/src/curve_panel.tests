@@ -2,7 +2,7 @@ import test_tabs { css, open_tab }
 import ./plain_model
 import ./samples { curves_of, row }
 import ./setup { Setup }
-import ./steps { enter, factory_rows, tab_to, table_rows }
+import ./steps { enter, factory_rows, figures, set_speed, tab_to, table_rows }
 import ./words { time_spent }
 
 with test_tabs
@@ -82,9 +82,8 @@ test "a preset is fitted to the stall speed and the limit" {
 test "a fan that never turns has no reversals, but the page warns of the heat" {
   tab = open_tab("/")
   expect tab.count(css(".verdict .alert")) == 0
-  tab.press_in("Falling point 5", "enter")
-  enter(tab, "Point's speed", "0")
-  expect tab.texts(css(".figure")) == ["100 °C", "None", "0", "24 h 0 min"]
+  set_speed(tab, "Falling point 5", "0")
+  expect figures(tab) == ["100 °C", "None", "0", "24 h 0 min"]
   expect tab.is_visible("The chip overheats") and tab.has_text(css(".verdict .alert"), "Too hot")
   no_fan = Setup { curves: curves_of([row((20, 0), (20, 0)), row((99, 0), (99, 0))]) }
   throttled = time_spent(plain_model.figures(no_fan).throttled)

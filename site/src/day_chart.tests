@@ -1,4 +1,5 @@
 import test_tabs { BrowserTab, css, open_tab }
+import ./steps { figure }
 
 with test_tabs
 
@@ -30,5 +31,5 @@ test "an hour goes round the three loads, and the day is replayed" {
   expect tab.attribute(css("#day-reversals"), "d")?.starts_with("M7200,") == true
   tab.click("02:00, Office")
   for hour in ["02", "19", "20", "21"] { tab.click("{hour}:00, Gaming") }
-  expect tab.is_visible("The fan hunts in 1 band") and tab.texts(css(".figure"))[1] == "None"
+  expect tab.is_visible("The fan hunts in 1 band") and figure(tab, "Time spent loud") == "None"
 }

@@ -1,6 +1,9 @@
 import json
 import test_tabs { css, open_blank_tab, open_tab }
-import ./steps { aim, enter, factory_rows, table_rows }
+import ./steps {
+  Step, aim, ceiling_field, enter, factory_rows, notice_count, perform, round_button, table_rows,
+  widen_button,
+}
 
 with test_tabs
 
@@ -96,28 +99,28 @@ test "no edit replaces a save that its tab hasn't shown" {
   for button in ["02:00, Idle", "03:00, Idle", "Undo"] { tab.click(button) }
   newer = json.encode(Setup { curves: Preset.plateaus.curves(20, 2) })
   tab.store(:local, "setup", newer, is_heard: false)
-  (control, entry) = each(
-    ("Undo", ""),
-    ("Redo", ""),
-    ("Silent idle", ""),
-    ("Add a point", ""),
-    ("Remove the point", ""),
-    ("Widen the gap until it's calm", ""),
-    ("Round speeds to fives", ""),
-    ("04:00, Idle", ""),
-    ("Stall speed", "35"),
-    ("Point limit", "3"),
-    ("Point's temperature", "45"),
-    ("Point's speed", "12"),
-    ("Room (°C)", "25"),
-    ("Temperature ceiling (°C)", "85"),
+  step: Step = each(
+    :click("Undo"),
+    :click("Redo"),
+    :click("Silent idle"),
+    :click("Add a point"),
+    :click("Remove the point"),
+    :click(widen_button),
+    :click(round_button),
+    :click("04:00, Idle"),
+    :enter("Stall speed", "35"),
+    :enter("Point limit", "3"),
+    :enter("Point's temperature", "45"),
+    :enter("Point's speed", "12"),
+    :enter("Room (°C)", "25"),
+    :enter(ceiling_field, "85"),
   )
-  if entry.is_empty() { tab.click(control) } else { enter(tab, control, entry) }
+  perform(tab, step)
   expect tab.stored(:local, "setup") == newer
   expect table_rows(tab) == ["1 30 30 24 30", "2 95 100 84 100"]
   expect tab.is_disabled("Undo") and tab.is_disabled("Redo")
   expect tab.is_visible("Another tab had changed the setup. Here it is, so try that again.")
-  expect tab.count(css("[data-kind]")) == 1
+  expect notice_count(tab) == 1
 }
 
 test "a save is either shown or said to be unreadable, until an edit replaces it" {

@@ -1,8 +1,8 @@
 // What becomes of an entry that's been typed, and not yet taken.
 import test_tabs { BrowserTab, css, open_tab, wait }
 import ./steps {
-  ceiling_field, enter, factory_rows, find_button, notices, number_entries, open_phone, open_window,
-  round_button, table_rows, table_warnings, widen_button,
+  ceiling_field, enter, factory_rows, find_button, notice_count, notices, number_entries,
+  open_phone, open_window, round_button, table_rows, table_warnings, widen_button,
 }
 
 with test_tabs
@@ -134,7 +134,7 @@ test "a control that the entry removes or disables doesn't act, nor does one tha
     tab.pointer_up()
   }
 
-  expect tab.count(css("[data-kind]")) == 1 and tab.is_visible("Play")
+  expect notice_count(tab) == 1 and tab.is_visible("Play")
   expect tab.bounding_box(css("#controller-table")).y > 800.0
   tab.press_in("Undo", "enter")
   expect table_rows(tab) == factory_rows and tab.is_disabled("Undo")

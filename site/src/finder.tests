@@ -5,8 +5,9 @@ import ./plain_model
 import ./presets { Preset }
 import ./workload { Load }
 import ./steps {
-  aim, ceiling_field, enter, factory_rows, find, find_button, has_tick, headline, notice_count,
-  notices, open_with, report_warnings, says_searching, table_rows,
+  Step, aim, ceiling_field, enter, factory_rows, figure, find, find_button, has_tick, headline,
+  notice_count, notices, open_with, perform, report_warnings, says_searching, set_speed, table_rows,
+  widen_button,
 }
 
 with test_tabs
@@ -20,7 +21,8 @@ test "Find replaces both curves in one step, and has nothing to add the second t
   find(tab)
   expect notices(tab, "success") == [first_find]
   expect table_rows(tab) == ["1 75 20 65 20", "2 85 55 75 55", "3 90 55 80 55", "4 95 100 85 100"]
-  expect tab.texts(css(".figure"))[..2] == ["90 °C", "None"] and has_tick(tab)
+  expect figure(tab, "Peak temperature") == "90 °C" and figure(tab, "Time spent loud") == "None"
+  expect has_tick(tab)
   expect tab.is_visible("4 of 8 points. Every entry is off, or at least 20%.")
   find(tab)
   expect notices(tab, "info") == [as_quiet]
@@ -37,9 +39,8 @@ test "Find warns of the noise that a low ceiling costs, and keeps a table that b
   expect notices(tab, "warning") == [
     "Found a quiet table: 20% at rest, 70% when busy. Time spent loud rose from 34 min to 2 h 58 min.",
   ]
-  expect tab.texts(css(".figure"))[0] == "84 °C"
-  tab.press_in("Falling point 3", "enter")
-  enter(tab, "Point's speed", "69")
+  expect figure(tab, "Peak temperature") == "84 °C"
+  set_speed(tab, "Falling point 3", "69")
   find(tab)
   expect notices(tab, "info") == [as_quiet] and table_rows(tab)[2] == "3 85 69 75 69"
 }
@@ -53,7 +54,7 @@ test "Find improves on a table that passes, with a speed just short of loud" {
   tab.type(ceiling_field, "89")
   find(tab)
   expect notices(tab, "success") == ["Found a quiet table: 20% at rest, 59% when busy."]
-  expect tab.texts(css(".figure"))[1] == "None"
+  expect figure(tab, "Time spent loud") == "None"
 }
 
 test "Find leaves out rows to fit a limit of 3 or 2" {
@@ -93,7 +94,7 @@ test "a weak chip needs no fan, and no fan is enough for a strong one" {
   enter(tab, "Chip's full power (W)", "10")
   find(tab)
   expect notices(tab, "success") == ["Found a quiet table: 0% at rest, 0% when busy."]
-  expect tab.texts(css(".figure"))[0] == "68 °C"
+  expect figure(tab, "Peak temperature") == "68 °C"
   enter(tab, "Chip's full power (W)", "250")
   expect headline(tab) == "The chip overheats"
   expect report_warnings(tab).map(it => it.starts_with("Too hot")) == [true]
@@ -134,23 +135,23 @@ test "any other change to the setup ends the search, even if it's undone at once
   // With two rows there are few tables, so each search is cheap.
   tab = open_with(Setup { curves: Preset.factory.curves(20, 2) })
   for button in ["02:00, Idle", "03:00, Idle", "Undo"] { tab.click(button) }
-  edits = [
-    ("Redo", ""),
-    ("Undo", ""),
-    ("Plateaus", ""),
-    ("Widen the gap until it's calm", ""),
-    ("04:00, Idle", ""),
-    ("Stall speed", "21"),
-    ("Point's temperature", "70"),
-    ("Fan is loud from (%)", "45"),
-    (ceiling_field, "85"),
+  edits: List<Step> = [
+    :click("Redo"),
+    :click("Undo"),
+    :click("Plateaus"),
+    :click(widen_button),
+    :click("04:00, Idle"),
+    :enter("Stall speed", "21"),
+    :enter("Point's temperature", "70"),
+    :enter("Fan is loud from (%)", "45"),
+    :enter(ceiling_field, "85"),
   ]
-  for (control, entry) in edits {
+  for step in edits {
     tab.click(find_button)
     expect says_searching(tab)
-    if entry.is_empty() { tab.click(control) } else { enter(tab, control, entry) }
+    perform(tab, step)
     expect not says_searching(tab)
-    tab.click(if control == "Undo" { "Redo" } else { "Undo" })
+    tab.click(if step == :click("Undo") { "Redo" } else { "Undo" })
     wait(1s)
     expect table_rows(tab) == ["1 30 25 28 25", "2 85 100 83 100"]
   }
@@ -239,8 +240,7 @@ test "the page searches with the owner's own fan, computer and day" {
 test "a rise in the time spent loud is given as from none" {
   set_time_limit(120s)
   tab = open_tab("/")
-  tab.press_in("Falling point 5", "enter")
-  enter(tab, "Point's speed", "50")
+  set_speed(tab, "Falling point 5", "50")
   enter(tab, ceiling_field, "85")
   find(tab)
   expect notices(tab, "warning") == [

@@ -1,13 +1,13 @@
 import json
 import random
-import test_tabs { BoundingBox, BrowserTab, css, open_blank_tab, open_tab }
+import test_tabs { BoundingBox, BrowserTab, css, open_tab }
 import ./curves { Row }
 import ./plain_model
 import ./samples { curves_of, row }
 import ./setup { Setup }
 import ./steps {
-  aim, enter, factory_rows, find, number_entries, open_phone, open_window, open_with, slide,
-  table_rows, touch,
+  aim, enter, factory_rows, figure, find, number_entries, open_phone, open_window, open_with,
+  set_speed, slide, table_rows, touch,
 }
 
 with test_tabs
@@ -19,7 +19,7 @@ test "a dragged point lands on whole numbers, and the report follows before it's
   aim(tab, 70.3, 99.7)
   var moved = Setup {}
   moved.curves.move(Handle { side: :falling, index: 4 }, Point { degrees: 70, percent: 100 })
-  expect tab.texts(css(".figure"))[2] == plain_model.figures(moved).reversals.with_commas()
+  expect figure(tab, "Quick reversals") == plain_model.figures(moved).reversals.with_commas()
   tab.pointer_up()
   expect table_rows(tab) == factory_rows[..4] + ["5 85 100 70 100"]
 }
@@ -92,10 +92,7 @@ test "a falling point can be pulled out from under its rising twin by its ring" 
 }
 
 test "on a phone, a finger between two twins gets the one on the selected curve" {
-  tab = open_blank_tab()
-  tab.add_touch_screen()
-  tab.resize(390, 800)
-  tab.visit("/")
+  tab = open_phone()
   (side, moved) = each(("Falling", "3 54 54 52 64"), ("Rising", "3 54 64 52 64"))
   tab.tap(side)
   touch(tab, 53.0, 54.0)
@@ -170,8 +167,7 @@ test "a press whose entry puts another point in its place selects the one that w
   set_time_limit(120s)
   by_finger = each(false, true)
   tab = open_tab("/")
-  tab.press_in("Rising point 2", "enter")
-  enter(tab, "Point's speed", "54")
+  set_speed(tab, "Rising point 2", "54")
   tab.type("Point's temperature", "54")
   stroke(tab, (54.0, 54.0), (54.0, 54.0), by_finger)
   expect table_rows(tab)[1..3] == ["2 54 54 38 54", "3 55 54 52 54"]
@@ -222,8 +218,7 @@ test "on a phone, a point that's just been added can be dragged" {
 test "a click just beside a point's middle selects it, though the next is one degree away" {
   set_time_limit(120s)
   tab = open_tab("/")
-  tab.press_in("Rising point 2", "enter")
-  enter(tab, "Point's speed", "25")
+  set_speed(tab, "Rising point 2", "25")
   enter(tab, "Point's temperature", "31")
   aim(tab, 30.0 + 80.0 / tab.bounding_box(css("#curve-plot")).width, 25.0)
   tab.pointer_down()

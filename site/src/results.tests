@@ -6,8 +6,7 @@ import ./plain_model
 import ./presets { Preset }
 import ./samples { curves_of, row }
 import ./setup { Setup }
-import ./steps { headline, open_with }
-import ./words { time_spent }
+import ./steps { figures, headline, open_with, plain_figures, widen_button }
 import ./workload { Load }
 
 with test_tabs
@@ -25,15 +24,10 @@ fn night_owl() -> Setup {
   }
 }
 
-fn plain_figures(given: Setup) -> List<Text> {
-  got = plain_model.figures(given)
-  ["{got.peak} °C", time_spent(got.loud), got.reversals.with_commas(), time_spent(got.off)]
-}
-
 test "the factory's figures are for the owner's own fan, computer and day" {
   tab = open_with(night_owl())
   factory = Setup { ..night_owl(), curves: Preset.factory.curves(30, 4) }
-  expect tab.texts(css(".figure")) == plain_figures(night_owl())
+  expect figures(tab) == plain_figures(night_owl())
   expect tab.texts(css(".verdict .hint")) == plain_figures(factory).map(it => "Factory: {it}")
 }
 
@@ -57,7 +51,7 @@ test "the page widens to the first gap that the plain model finds calm" {
   }
 
   tab = open_with(given)
-  tab.click("Widen the gap until it's calm")
+  tab.click(widen_button)
   expect tab.is_visible("Widened the gap between the curves to {gap} °C.{ending}")
   expect tab.count(css(".band")) == 0
   expect headline(tab) == plain_model.headline(Setup { ..given, curves: given.curves.widened(gap) })

@@ -1,8 +1,8 @@
 // The button that rounds the speeds to fives.
-import test_tabs { BrowserTab, css, open_tab, wait }
+import test_tabs { css, open_tab, wait }
 import ./steps {
-  aim, ceiling_field, enter, factory_rows, find, find_button, has_tick, notice_count, notices,
-  round_button, says_searching, table_rows, table_warnings, widen_button,
+  aim, ceiling_field, enter, factory_rows, figure, find, find_button, has_tick, notice_count,
+  notices, round_button, says_searching, set_speed, table_rows, table_warnings, widen_button,
 }
 
 with test_tabs
@@ -24,15 +24,10 @@ const rounded_factory_csv = """
 
   """
 
-fn set_speed(tab: BrowserTab, point: Str, speed: Str) {
-  tab.press_in(point, "enter")
-  enter(tab, "Point's speed", speed)
-}
-
 test "rounding reaches the table, the chart, the report and the CSV, as one step of Undo" {
   tab = open_tab("/")
   tab.click(round_button)
-  expect table_rows(tab) == rounded_factory_rows and tab.texts(css(".figure"))[2] == "3,238"
+  expect table_rows(tab) == rounded_factory_rows and figure(tab, "Quick reversals") == "3,238"
   expect tab.attribute(css(".curve.rising"), "points") == "20,75 30,75 40,70 54,45 70,40 85,0 100,0"
   expect tab.attribute(css(".curve.falling"), "points")
     == "20,75 28,75 38,70 52,45 68,40 83,0 100,0"
@@ -91,7 +86,7 @@ test "rounding Find's 59% makes it loud, and a reload and a second tab show the 
   find(tab)
   expect notices(tab, "success") == ["Found a quiet table: 20% at rest, 59% when busy."]
   tab.click(round_button)
-  expect table_rows(tab) == rows and tab.texts(css(".figure"))[0] == "88 °C"
+  expect table_rows(tab) == rows and figure(tab, "Peak temperature") == "88 °C"
   expect notices(tab, "warning") == ["{rounded} Time spent loud rose from none to 2 h 55 min."]
   tab.reload()
   expect table_rows(tab) == rows and table_rows(other) == rows
@@ -151,7 +146,7 @@ test "rounding during a drag drops it, and compares with the curves from before 
   aim(tab, 97.0, 41.0)
 
   // The day is loud for 2 h 57 min before and after, which would be a rise from the preview.
-  expect tab.texts(css(".figure"))[1] == "2 h 45 min"
+  expect figure(tab, "Time spent loud") == "2 h 45 min"
   tab.press_in(round_button, "enter")
   tab.pointer_up()
   expect table_rows(tab) == rounded_factory_rows
@@ -202,7 +197,7 @@ test "the note under the table always says what the tick doesn't cover, on paper
   tab.click(widen_button)
   wait(10s)
   tab.click(round_button)
-  expect has_tick(tab) and tab.texts(css(".figure"))[2] == "3"
+  expect has_tick(tab) and figure(tab, "Quick reversals") == "3"
   expect notices(tab, "success") == [rounded] and tab.has_text(note, caveat)
   tab.press_in("Copy", "enter")
   csv = tab.copied() else panic("nothing was copied")

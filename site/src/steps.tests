@@ -1,7 +1,9 @@
 // Steps that the page tests share.
 import json
 import test_tabs { BrowserTab, becomes_true, css, open_blank_tab }
+import ./plain_model
 import ./setup { Setup }
+import ./words { time_spent }
 
 pub const factory_rows: List<Text> = [
   "1 30 25 28 25", "2 40 28 38 28", "3 54 54 52 54", "4 70 58 68 58", "5 85 100 83 100",
@@ -28,6 +30,19 @@ pub fn open_phone() -> BrowserTab { open_window(390, 800, true) }
 pub fn table_rows(tab: BrowserTab) -> List<Text> { tab.texts(css("tbody tr")) }
 
 pub fn headline(tab: BrowserTab) -> Text { tab.texts(css(".verdict h2"))[0] }
+
+pub fn figures(tab: BrowserTab) -> List<Text> { tab.texts(css(".figure")) }
+
+pub fn figure(tab: BrowserTab, label: Str) -> Text {
+  index = tab.texts(css(".verdict dt")).find(label) else panic("no figure has that label")
+  figures(tab)[index]
+}
+
+// What `figures` should give for a setup, by the plain model.
+pub fn plain_figures(given: Setup) -> List<Text> {
+  got = plain_model.figures(given)
+  ["{got.peak} °C", time_spent(got.loud), got.reversals.with_commas(), time_spent(got.off)]
+}
 
 // This looks for the tick's own strokes, so a class or a color can't pass for it.
 pub fn has_tick(tab: BrowserTab) -> Bool { tab.count(css(`path[d="M20 6 9 17l-5-5"]`)) > 0 }
@@ -62,9 +77,24 @@ pub fn slide(tab: BrowserTab, degrees: F64, percent: F64, finger: Int = 1) {
   tab.finger_move(css("#curve-plot"), x, y, finger: finger)
 }
 
-pub fn enter(tab: BrowserTab, field: Str, entry: Str) {
-  tab.type(field, entry)
+pub fn enter(tab: BrowserTab, field: Str, text: Str) {
+  tab.type(field, text)
   tab.press("enter")
+}
+
+pub fn set_speed(tab: BrowserTab, point: Str, speed: Str) {
+  tab.press_in(point, "enter")
+  enter(tab, "Point's speed", speed)
+}
+
+// For a test that goes through a list of buttons and fields.
+pub type Step = click(control: Text) | enter(field: Text, text: Text)
+
+pub fn perform(tab: BrowserTab, step: Step) {
+  match step {
+    :click(control) => tab.click(control)
+    :enter(field, text) => enter(tab, field, text)
+  }
 }
 
 pub const ceiling_field = "Temperature ceiling (°C)"
@@ -81,7 +111,7 @@ pub const number_entries: List<(Text, Text)> = [
   ("Chip's full power (W)", "65"),
   ("Room (°C)", "28"),
   ("Fan is loud from (%)", "45"),
-  ("Temperature ceiling (°C)", "80"),
+  (ceiling_field, "80"),
 ]
 
 pub fn says_searching(tab: BrowserTab) -> Bool { tab.is_visible("Searching for a quiet table…") }

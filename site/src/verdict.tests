@@ -1,13 +1,12 @@
-import json
-import test_tabs { css, open_blank_tab, open_tab }
+import test_tabs { css, open_tab }
 import ./plain_model
 import ./presets
 import ./samples { curves_of, row }
 import ./heat { Machine }
 import ./setup { Setup }
 import ./steps {
-  aim, ceiling_field, enter, has_tick, headline, notices, report_warnings, table_rows,
-  table_warnings,
+  aim, ceiling_field, enter, figure, has_tick, headline, notices, open_with, report_warnings,
+  table_rows, table_warnings, widen_button,
 }
 
 with test_tabs
@@ -17,7 +16,7 @@ const factory_widened =
 
 test "widening the gap ends the hunting, and moves only the falling curve" {
   tab = open_tab("/")
-  tab.click("Widen the gap until it's calm")
+  tab.click(widen_button)
   expect tab.is_visible("The fan doesn't hunt") and tab.count(css(".band")) == 0
   expect tab.is_visible(factory_widened)
   expect table_rows(tab)
@@ -27,10 +26,8 @@ test "widening the gap ends the hunting, and moves only the falling curve" {
 test "if no gap helps, the page says so and changes nothing" {
   // The cliff is at the chart's left edge, so the falling curve has nowhere to go.
   cliff = curves_of([row((20, 20), (20, 20)), row((21, 100), (21, 100))])
-  tab = open_blank_tab()
-  tab.store(:local, "setup", json.encode(Setup { curves: cliff, machine: Machine { room: 5 } }))
-  tab.visit("/")
-  tab.click("Widen the gap until it's calm")
+  tab = open_with(Setup { curves: cliff, machine: Machine { room: 5 } })
+  tab.click(widen_button)
   expect tab.is_visible("No gap of up to 25 °C stops it. Try a flatter rising curve.")
   expect tab.is_disabled("Undo")
 }
@@ -53,7 +50,7 @@ test "a fan that starts and stops every few minutes isn't said to have stopped r
   enter(tab, "Stall speed", "40")
   enter(tab, "Point limit", "2")
   tab.click("Silent idle")
-  tab.click("Widen the gap until it's calm")
+  tab.click(widen_button)
   expect tab.texts(css(".verdict .muted")) == [
     "There's no temperature at which its speed keeps reversing within 60 seconds. "
       + "Counting slower swings too, it reverses 199 times on this day.",
@@ -68,7 +65,7 @@ test "overheating takes the headline from a band, which is still listed, with Wi
     "Too hot: the chip sits at 100 °C and slows itself down for 1 h 15 min. It needs more cooling.",
   ]
   expect tab.texts(css(".verdict li strong")) == ["37–58 °C"]
-  expect tab.is_enabled("Widen the gap until it's calm")
+  expect tab.is_enabled(widen_button)
 }
 
 test "a peak one degree above the ceiling loses the tick, and one at the ceiling keeps it" {
@@ -86,7 +83,7 @@ test "a fan that starts a hundred times a day gets no tick" {
   tab.click("Silent idle")
   enter(tab, "Stall speed", "40")
   enter(tab, "Point limit", "2")
-  tab.click("Widen the gap until it's calm")
+  tab.click(widen_button)
   expect tab.has_text(css("main"), "between the curves to 15 °C.") and tab.count(css(".band")) == 0
   expect headline(tab) == "The fan keeps starting and stopping" and not has_tick(tab)
   expect tab.texts(css("#starts")) == [
@@ -130,7 +127,7 @@ test "a fan that turns from the day's first second has no starts, and nothing to
 test "Widen warns when its calm costs noise" {
   tab = open_tab("/")
   enter(tab, "Chip's full power (W)", "65")
-  tab.click("Widen the gap until it's calm")
+  tab.click(widen_button)
   expect notices(tab, "warning") == [
     "Widened the gap between the curves to 12 °C. Time spent loud rose from 1 h 7 min to 2 h 56 min.",
   ]
@@ -142,9 +139,9 @@ test "Widen doesn't warn if the time spent loud reads the same afterward" {
   (watts, loud) = each(("45", "None"), ("110", "2 h 58 min"))
   tab = open_tab("/")
   enter(tab, "Chip's full power (W)", watts)
-  expect tab.texts(css(".figure"))[1] == loud
-  tab.click("Widen the gap until it's calm")
-  expect tab.texts(css(".figure"))[1] == loud
+  expect figure(tab, "Time spent loud") == loud
+  tab.click(widen_button)
+  expect figure(tab, "Time spent loud") == loud
   expect notices(tab, "success") == ["Widened the gap between the curves to 12 °C."]
   expect notices(tab, "warning") == []
 }
@@ -154,8 +151,8 @@ test "Widen in the middle of a drag compares with the curves from before the dra
   aim(tab, 54.0, 54.0)
   tab.pointer_down()
   aim(tab, 54.0, 90.0)
-  expect tab.texts(css(".figure"))[1] != "2 h 57 min"
-  tab.press_in("Widen the gap until it's calm", "enter")
+  expect figure(tab, "Time spent loud") != "2 h 57 min"
+  tab.press_in(widen_button, "enter")
   expect notices(tab, "warning") == [factory_widened]
 }
 
@@ -164,7 +161,7 @@ test "Widen warns if its result is above the ceiling, under which the bands were
   enter(tab, "Chip's full power (W)", "45")
   enter(tab, ceiling_field, "65")
   expect headline(tab) == "The chip goes above your ceiling" and tab.count(css(".verdict li")) > 0
-  tab.click("Widen the gap until it's calm")
+  tab.click(widen_button)
   expect notices(tab, "warning")
     == ["Widened the gap between the curves to 12 °C. The chip goes above your ceiling."]
 }
@@ -174,7 +171,7 @@ test "Widen's notice gives the noise first, and ends with the headline" {
   tab = open_tab("/")
   enter(tab, "Chip's full power (W)", "50")
   enter(tab, ceiling_field, "65")
-  tab.click("Widen the gap until it's calm")
+  tab.click(widen_button)
   expect notices(tab, "warning") == [
     "Widened the gap between the curves to 12 °C. Time spent loud rose from 3 min to 11 min. "
       + "The chip goes above your ceiling.",
