@@ -1,7 +1,7 @@
 import test_tabs { css, open_tab }
 import ./plain_model { Figures }
 import ./setup { Setup }
-import ./steps { enter, figures, report_warnings, widen_button }
+import ./steps { chart, enter, figures, report_warnings, widen_button }
 
 with test_tabs
 
@@ -29,7 +29,7 @@ test "the first screen reports the factory curves' day" {
 
 test "the bands and the stall zone are drawn where their numbers say" {
   tab = open_tab("/")
-  plot = tab.bounding_box(css("#curve-plot"))
+  plot = tab.bounding_box(chart)
   band = tab.bounding_box(css(".band", text: "38–55 °C"))
   expect ((band.x - plot.x) / plot.width * 80.0 - 17.5).abs() < 0.1
   expect (band.width / plot.width * 80.0 - 18.0).abs() < 0.1
@@ -66,9 +66,9 @@ test "at any width of window, each band's label shows, and stays within its band
 
 test "the chart keeps its place and size as the report changes" {
   tab = open_tab("/")
-  before = tab.bounding_box(css("#curve-plot"))
+  before = tab.bounding_box(chart)
   tab.click("Silent idle")
-  expect tab.bounding_box(css("#curve-plot")) == before
+  expect tab.bounding_box(chart) == before
 }
 
 test "the report has room for both warnings, the starts, a band and Widen" {

@@ -1,5 +1,5 @@
 import test_tabs { css, open_blank_tab, open_tab }
-import ./steps { ceiling_field, enter, factory_rows, table_rows }
+import ./steps { ceiling_field, chart, enter, factory_rows, table_rows }
 
 with test_tabs
 
@@ -9,7 +9,7 @@ test "the ceiling starts at 90, is marked on the chart, and moves no point" {
   for ceiling in [60, 95] {
     enter(tab, ceiling_field, "{ceiling}")
     expect tab.is_visible("Ceiling {ceiling} °C") and table_rows(tab) == factory_rows
-    (plot, line) = (tab.bounding_box(css("#curve-plot")), tab.bounding_box(css(".ceiling")))
+    (plot, line) = (tab.bounding_box(chart), tab.bounding_box(css(".ceiling")))
     expect (20.0 + (line.x - plot.x) / plot.width * 80.0 - F64(ceiling)).abs() < 0.1
   }
 }

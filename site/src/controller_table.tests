@@ -1,7 +1,7 @@
 import test_tabs { css, open_tab }
 import ./steps {
-  ceiling_field, enter, factory_rows, has_tick, headline, notices, report_warnings, set_speed,
-  table_rows, table_warnings,
+  ceiling_field, chart, enter, factory_rows, has_tick, headline, notices, report_warnings,
+  set_speed, table_rows, table_warnings,
 }
 
 with test_tabs
@@ -28,10 +28,10 @@ test "the table that's shown is the one that's copied and downloaded" {
 
 test "a printout has the table alone" {
   tab = open_tab("/")
-  expect tab.is_visible(css("#curve-plot")) and tab.is_visible("Print")
+  expect tab.is_visible(chart) and tab.is_visible("Print")
   tab.set_printing(true)
   expect table_rows(tab).size == 5
-  expect not tab.is_visible(css("#curve-plot")) and not tab.is_visible("Print")
+  expect not tab.is_visible(chart) and not tab.is_visible("Print")
 }
 
 test "an edit reaches the table, the copy and the download" {

@@ -1,8 +1,9 @@
 // What becomes of an entry that's been typed, and not yet taken.
 import test_tabs { BrowserTab, css, open_tab, wait }
 import ./steps {
-  ceiling_field, enter, factory_rows, find_button, notice_count, notices, number_entries,
-  open_phone, open_window, round_button, table_rows, table_warnings, widen_button,
+  Device, ceiling_field, chart, enter, factory_rows, find_button, middle_of, notice_count, notices,
+  number_entries, open_phone, open_window, press, press_at, round_button, table_rows,
+  table_warnings, widen_button,
 }
 
 with test_tabs
@@ -47,31 +48,20 @@ test "on a phone, Widen widens, though the entry before it brings a warning" {
     == ["1 30 25 20 25", "2 40 28 28 28", "3 54 54 42 54", "4 70 58 58 58", "5 85 100 73 100"]
 }
 
-// `tap` insists on a click, which a finger on a slider never makes.
-fn press(tab: BrowserTab, control: Str, by_finger: Bool) {
-  if by_finger {
-    box = tab.bounding_box(control)
-    tab.finger_down(control, box.width / 2.0, box.height / 2.0)
-    tab.finger_up()
-  } else {
-    tab.click(control)
-  }
-}
-
 // This has one column, and is too tall to scroll, so a warning moves all that's below it.
-fn open_tall_window(by_finger: Bool, browser: Str = "tab") -> BrowserTab {
-  open_window(if by_finger { 390 } else { 900 }, 3600, by_finger, browser: browser)
+fn open_tall_window(device: Device, browser: Str = "tab") -> BrowserTab {
+  open_window(if device == :finger { 390 } else { 900 }, 3600, device, browser: browser)
 }
 
 // Presses each control after typing a ceiling that makes a warning come or go, and gives all that
 // the page shows after each press.
-fn screens_after(controls: [Text], by_finger: Bool, presses_enter: Bool) -> List<Text> {
-  tab = open_tall_window(by_finger, browser: "with Enter: {presses_enter}")
+fn screens_after(controls: [Text], device: Device, presses_enter: Bool = false) -> List<Text> {
+  tab = open_tall_window(device, browser: "with Enter: {presses_enter}")
   var screens = List<Text>()
   for i, control in controls {
     tab.type(ceiling_field, if i % 2 == 0 { "70" } else { "95" })
     if presses_enter { tab.press("enter") }
-    press(tab, control, by_finger)
+    press(tab, device, control)
     expect table_warnings(tab).any(it => it.contains("ceiling")) == (i % 2 == 0)
     screens.push(
       tab.screen()
@@ -85,7 +75,7 @@ fn screens_after(controls: [Text], by_finger: Bool, presses_enter: Bool) -> List
 
 test "any control does just the same after an entry, with or without Enter between them" {
   set_time_limit(5m)
-  by_finger = each(false, true)
+  device = each(Device.mouse, Device.finger)
   controls: List<Text> = each(
     ["Plateaus", "Factory", "Rising", "Falling", "Add a point", "Remove the point", "Silent idle"],
     ["Copy", "Download", "Print", round_button, widen_button, "Go to the controller table"],
@@ -99,26 +89,26 @@ test "any control does just the same after an entry, with or without Enter betwe
       "Cooler",
     ],
   )
-  with_enter = screens_after(controls, by_finger, true)
-  for i, screen in screens_after(controls, by_finger, false) { expect screen == with_enter[i] }
+  with_enter = screens_after(controls, device, presses_enter: true)
+  for i, screen in screens_after(controls, device) { expect screen == with_enter[i] }
 }
 
 test "Undo takes back the entry that's typed before it, and no more" {
   set_time_limit(120s)
-  by_finger = each(false, true)
-  tab = open_tall_window(by_finger)
+  device = each(Device.mouse, Device.finger)
+  tab = open_tall_window(device)
   enter(tab, "Stall speed", "22")
   tab.type("Point limit", "3")
-  press(tab, "Undo", by_finger)
+  press(tab, device, "Undo")
   expect table_rows(tab) == factory_rows and tab.value("Stall speed") == "22"
-  press(tab, "Redo", by_finger)
+  press(tab, device, "Redo")
   expect table_rows(tab).size == 3
 }
 
 test "a control that the entry removes or disables doesn't act, nor does one that takes its place" {
   set_time_limit(120s)
-  by_finger = each(false, true)
-  tab = open_window(if by_finger { 390 } else { 1280 }, 800, by_finger)
+  device = each(Device.mouse, Device.finger)
+  tab = open_window(if device == :finger { 390 } else { 1280 }, 800, device)
   (field, entry, control) = each(
     ("Stall speed", "100", widen_button),
     ("Stall speed", "55", "Replay 38–55 °C"),
@@ -126,14 +116,7 @@ test "a control that the entry removes or disables doesn't act, nor does one tha
   )
   tab.type(field, entry)
   tab.hover(control)
-  if by_finger {
-    tab.finger_down(control, 9.0, 9.0)
-    tab.finger_up()
-  } else {
-    tab.pointer_down()
-    tab.pointer_up()
-  }
-
+  press_at(tab, device, control, each(middle_of(tab, control), (9.0, 9.0)))
   expect notice_count(tab) == 1 and tab.is_visible("Play")
   expect tab.bounding_box(css("#controller-table")).y > 800.0
   tab.press_in("Undo", "enter")
@@ -142,15 +125,15 @@ test "a control that the entry removes or disables doesn't act, nor does one tha
 
 test "Replay plays the band that was pressed, wherever the entry moves it" {
   set_time_limit(120s)
-  by_finger = each(false, true)
+  device = each(Device.mouse, Device.finger)
   (field, entry, before, after) = each(
     ("Stall speed", "55", "69–82", "69–82"),
     ("Room (°C)", "35", "38–55", "41–59"),
     ("Chip's full power (W)", "30", "69–82", "50–54"),
   )
-  tab = open_tall_window(by_finger)
+  tab = open_tall_window(device)
   tab.type(field, entry)
-  press(tab, "Replay {before} °C", by_finger)
+  press(tab, device, "Replay {before} °C")
   expect tab.is_visible("Pause")
   played = tab.texts(css("#now"))
   tab.click("Replay {after} °C")
@@ -159,11 +142,11 @@ test "Replay plays the band that was pressed, wherever the entry moves it" {
 
 test "a point's field gets the press, though the entry before it removes the selected row" {
   set_time_limit(120s)
-  by_finger = each(false, true)
-  tab = open_tall_window(by_finger)
+  device = each(Device.mouse, Device.finger)
+  tab = open_tall_window(device)
   tab.press_in("Rising point 5", "enter")
   tab.type("Point limit", "3")
-  press(tab, "Point's speed", by_finger)
+  press(tab, device, "Point's speed")
   expect tab.is_visible("Point 3") and tab.is_focused("Point's speed")
 }
 
@@ -180,14 +163,12 @@ test "a press that's let go off its button takes the entry, and does nothing els
 
 test "a field's arrow steps its own way, whichever way the entry before it moves the field" {
   set_time_limit(120s)
-  tab = open_tall_window(false)
+  tab = open_tall_window(:mouse)
   box = tab.bounding_box("Room (°C)")
   (below_middle, rooms) = each((4.0, ["21", "20"]), (-4.0, ["23", "24"]))
   for i, watts in ["300", "105"] {
     tab.type("Chip's full power (W)", watts)
-    tab.point_at("Room (°C)", box.width - 18.0, box.height / 2.0 + below_middle)
-    tab.pointer_down()
-    tab.pointer_up()
+    press_at(tab, :mouse, "Room (°C)", (box.width - 18.0, box.height / 2.0 + below_middle))
     expect tab.value("Room (°C)") == rooms[i] and table_warnings(tab).size == 1 - i
   }
 
@@ -225,7 +206,7 @@ test "in any field, the keys undo and redo the page's edits, unless some text is
   set_time_limit(120s)
   index = each(0..number_entries.size)
   (field, entry) = number_entries[index]
-  tab = open_window(1280, 800, false)
+  tab = open_window(1280, 800, :mouse)
   tab.click("03:00, Idle")
   before = setup_and_fields(tab)
   enter(tab, field, entry)
@@ -271,12 +252,12 @@ test "Ctrl+Z in a point's field can take its row away, and Ctrl+Shift+Z bring it
 
 test "an entry that's refused gives way, with a notice unless it's blank, and the press acts" {
   set_time_limit(120s)
-  (by_finger, control) = (each(false, true), each("Rising", "Falling point 5"))
-  tab = open_tall_window(by_finger)
+  (device, control) = (each(Device.mouse, Device.finger), each("Rising", "Falling point 5"))
+  tab = open_tall_window(device)
   for entry in ["", "46"] {
     tab.press_in("Falling point 3", "enter")
     tab.type("Room (°C)", entry)
-    press(tab, control, by_finger)
+    press(tab, device, control)
     expect tab.value("Room (°C)") == "22"
     expect tab.has_text(css("body"), "Room (°C): ") == (entry == "46")
     expect tab.value("Point's temperature") == if control == "Rising" { "54" } else { "83" }
@@ -285,12 +266,12 @@ test "an entry that's refused gives way, with a notice unless it's blank, and th
 
 test "a button acts though the notice of a refused entry appears on top of it" {
   set_time_limit(120s)
-  by_finger = each(false, true)
-  tab = open_window(390, 800, by_finger)
+  device = each(Device.mouse, Device.finger)
+  tab = open_window(390, 800, device)
   tab.type("Stall speed", "101")
   before = tab.bounding_box("Remove the point")
   tab.resize(390, (before.y + before.height + 20.0).to_int_clamped(0, 2000))
-  press(tab, "Remove the point", by_finger)
+  press(tab, device, "Remove the point")
   expect table_rows(tab).size == 4 and tab.value("Stall speed") == "20"
   expect tab.bounding_box(css("#notices p")).overlaps(tab.bounding_box("Remove the point"))
 }
@@ -300,9 +281,9 @@ test "pressing a point doesn't scroll to a field whose entry is refused" {
   tab = open_tab("/")
   tab.type("Room (°C)", "-1")
   tab.hover("Rising point 1")
-  plot = tab.bounding_box(css("#curve-plot"))
+  plot = tab.bounding_box(chart)
   tab.pointer_down()
   tab.pointer_up()
-  expect tab.bounding_box(css("#curve-plot")) == plot and tab.is_visible("Point 1")
+  expect tab.bounding_box(chart) == plot and tab.is_visible("Point 1")
   expect tab.value("Room (°C)") == "22" and tab.is_disabled("Undo")
 }

@@ -6,8 +6,8 @@ import ./plain_model
 import ./samples { curves_of, row }
 import ./setup { Setup }
 import ./steps {
-  aim, enter, factory_rows, figure, find, number_entries, open_phone, open_window, open_with,
-  set_speed, slide, table_rows, touch,
+  Device, Place, aim, chart, enter, factory_rows, figure, find, number_entries, on_chart,
+  open_phone, open_window, open_with, press_at, set_speed, slide, stroke, table_rows, touch,
 }
 
 with test_tabs
@@ -84,10 +84,7 @@ test "a falling point can be pulled out from under its rising twin by its ring" 
   tab = open_tab("/")
   tab.press_in("Rising point 3", "shift+left")
   expect table_rows(tab)[2] == "3 49 54 49 54"
-  aim(tab, 47.7, 54.0)
-  tab.pointer_down()
-  aim(tab, 41.7, 54.0)
-  tab.pointer_up()
+  stroke(tab, :mouse, chart, on_chart(tab, 47.7, 54.0), on_chart(tab, 41.7, 54.0))
   expect table_rows(tab)[2] == "3 49 54 43 54"
 }
 
@@ -95,9 +92,7 @@ test "on a phone, a finger between two twins gets the one on the selected curve"
   tab = open_phone()
   (side, moved) = each(("Falling", "3 54 54 52 64"), ("Rising", "3 54 64 52 64"))
   tab.tap(side)
-  touch(tab, 53.0, 54.0)
-  slide(tab, 53.0, 64.0)
-  tab.finger_up()
+  stroke(tab, :finger, chart, on_chart(tab, 53.0, 54.0), on_chart(tab, 53.0, 64.0))
   expect table_rows(tab)[2] == moved
 }
 
@@ -109,23 +104,9 @@ test "a temperature that's typed is kept when another point is pressed" {
   expect tab.value("Point's temperature") == "85"
 }
 
-// Presses at one place on the chart, and lets go at another, or at the same.
-fn stroke(tab: BrowserTab, from: (F64, F64), to: (F64, F64), by_finger: Bool) {
-  if by_finger {
-    touch(tab, from.0, from.1)
-    if to != from { slide(tab, to.0, to.1) }
-    tab.finger_up()
-  } else {
-    aim(tab, from.0, from.1)
-    tab.pointer_down()
-    if to != from { aim(tab, to.0, to.1) }
-    tab.pointer_up()
-  }
-}
-
 test "an entry in any field and then a drag are two edits, with or without Enter between them" {
   set_time_limit(120s)
-  by_finger = each(false, true)
+  device = each(Device.mouse, Device.finger)
   tab = open_tab("/")
   expect tab.count(css("input[type=number]")) == number_entries.size
   for (field, entry) in number_entries {
@@ -134,7 +115,7 @@ test "an entry in any field and then a drag are two edits, with or without Enter
       tab.press_in("Falling point 3", "enter")
       tab.type(field, entry)
       if presses_enter { tab.press("enter") }
-      stroke(tab, (83.0, 100.0), (75.0, 100.0), by_finger)
+      stroke(tab, device, chart, on_chart(tab, 83.0, 100.0), on_chart(tab, 75.0, 100.0))
       expect table_rows(tab)[4] == "5 85 100 75 100"
       saves.push(tab.stored(:local, "setup"))
       for _ in 0..2 { tab.press_in("Factory", "ctrl+z") }
@@ -146,30 +127,30 @@ test "an entry in any field and then a drag are two edits, with or without Enter
 
 test "a press whose entry removes its point takes no other" {
   set_time_limit(120s)
-  (by_finger, to) = (each(false, true), each((40.0, 28.0), (60.0, 40.0)))
+  (device, to) = (each(Device.mouse, Device.finger), each((40.0, 28.0), (60.0, 40.0)))
   tab = open_tab("/")
   tab.type("Point limit", "3")
-  stroke(tab, (40.0, 28.0), to, by_finger)
+  stroke(tab, device, chart, on_chart(tab, 40.0, 28.0), on_chart(tab, to.0, to.1))
   expect table_rows(tab) == ["1 30 25 28 25", "2 70 58 68 58", "3 85 100 83 100"]
   expect selected_point(tab) == "Falling point 3"
 }
 
 test "a press whose entry removes other rows drags its own point" {
   set_time_limit(120s)
-  by_finger = each(false, true)
+  device = each(Device.mouse, Device.finger)
   tab = open_tab("/")
   tab.type("Point limit", "3")
-  stroke(tab, (70.0, 58.0), (75.0, 50.0), by_finger)
+  stroke(tab, device, chart, on_chart(tab, 70.0, 58.0), on_chart(tab, 75.0, 50.0))
   expect table_rows(tab) == ["1 30 25 28 25", "2 75 50 68 58", "3 85 100 83 100"]
 }
 
 test "a press whose entry puts another point in its place selects the one that was there" {
   set_time_limit(120s)
-  by_finger = each(false, true)
+  device = each(Device.mouse, Device.finger)
   tab = open_tab("/")
   set_speed(tab, "Rising point 2", "54")
   tab.type("Point's temperature", "54")
-  stroke(tab, (54.0, 54.0), (54.0, 54.0), by_finger)
+  press_at(tab, device, chart, on_chart(tab, 54.0, 54.0))
   expect table_rows(tab)[1..3] == ["2 54 54 38 54", "3 55 54 52 54"]
   expect selected_point(tab) == "Rising point 3"
 }
@@ -187,8 +168,7 @@ fn phone_with_finds_table() -> BrowserTab {
 test "on a phone, a tap in the middle of one of Find's points selects it for Remove" {
   set_time_limit(120s)
   tab = phone_with_finds_table()
-  touch(tab, 85.0, 55.0)
-  tab.finger_up()
+  press_at(tab, :finger, chart, on_chart(tab, 85.0, 55.0))
   tab.tap("Remove the point")
   expect table_rows(tab) == ["1 75 20 65 20", "2 90 55 80 55", "3 95 100 85 100"]
 }
@@ -196,9 +176,7 @@ test "on a phone, a tap in the middle of one of Find's points selects it for Rem
 test "on a phone, a finger in the middle of one of Find's points drags it" {
   set_time_limit(120s)
   tab = phone_with_finds_table()
-  touch(tab, 85.0, 55.0)
-  slide(tab, 85.0, 45.0)
-  tab.finger_up()
+  stroke(tab, :finger, chart, on_chart(tab, 85.0, 55.0), on_chart(tab, 85.0, 45.0))
   expect table_rows(tab)[1..3] == ["2 85 45 75 55", "3 90 55 80 55"]
 }
 
@@ -206,12 +184,9 @@ test "on a phone, a point that's just been added can be dragged" {
   set_time_limit(120s)
   tab = open_phone()
   tab.tap("Rising")
-  touch(tab, 30.0, 25.0)
-  tab.finger_up()
+  press_at(tab, :finger, chart, on_chart(tab, 30.0, 25.0))
   tab.tap("Add a point")
-  touch(tab, 35.0, 26.0)
-  slide(tab, 35.0, 36.0)
-  tab.finger_up()
+  stroke(tab, :finger, chart, on_chart(tab, 35.0, 26.0), on_chart(tab, 35.0, 36.0))
   expect table_rows(tab)[1..3] == ["2 35 36 33 36", "3 40 36 38 36"]
 }
 
@@ -220,9 +195,8 @@ test "a click just beside a point's middle selects it, though the next is one de
   tab = open_tab("/")
   set_speed(tab, "Rising point 2", "25")
   enter(tab, "Point's temperature", "31")
-  aim(tab, 30.0 + 80.0 / tab.bounding_box(css("#curve-plot")).width, 25.0)
-  tab.pointer_down()
-  tab.pointer_up()
+  (x, y) = on_chart(tab, 30.0, 25.0)
+  press_at(tab, :mouse, chart, (x + 1.0, y))
   expect selected_point(tab) == "Rising point 1" and tab.value("Point's temperature") == "30"
 
   // The keys go to the same point.
@@ -244,48 +218,37 @@ fn crowded_setup(seed: Int) -> Setup {
 }
 
 // These are measured from the dots on screen, in pixels from the chart's corner.
-fn middles(tab: BrowserTab, side: Side) -> List<(F64, F64)> {
-  plot = tab.bounding_box(css("#curve-plot"))
+fn middles(tab: BrowserTab, side: Side) -> List<Place> {
+  plot = tab.bounding_box(chart)
   tab.bounding_boxes(css(".knob.{side.name}"))
     .map(it => (it.x + it.width / 2.0 - plot.x, it.y + it.height / 2.0 - plot.y))
 }
 
-fn point_taken_at(tab: BrowserTab, x: F64, y: F64, by_finger: Bool) -> Text {
-  if by_finger {
-    tab.finger_down(css("#curve-plot"), x, y)
-    tab.finger_up()
-  } else {
-    tab.point_at(css("#curve-plot"), x, y)
-    tab.pointer_down()
-    tab.pointer_up()
-  }
-
-  selected_point(tab)
-}
-
 test "a press anywhere within reach takes the curve's nearest point, or the cooler of two" {
   set_time_limit(3m)
-  (width, by_finger) = each((390, true), (390, false), (1280, false))
-  tab = open_window(width, 900, by_finger)
+  (width, device) = each((390, Device.finger), (390, Device.mouse), (1280, Device.mouse))
+  tab = open_window(width, 900, device)
   tab.store(:local, "setup", json.encode(crowded_setup(width)))
   var dice = random.new(width)
   for side in Side.all {
     dots = middles(tab, side)
-    reach = if by_finger { 19.0 } else if side == :falling { 16.0 } else { 8.0 }
+    reach = if device == :finger { 19.0 } else if side == :falling { 16.0 } else { 8.0 }
     for dot in dots {
       (angle, away) = (dice.float() * 6.283, dice.float() * reach)
       (x, y) = (dot.0 + away * angle.cos(), dot.1 + away * angle.sin())
       distances = dots.map(it => (it.0 - x).hypot(it.1 - y))
       nearest = distances.find_where(it => distances.all(other => it < other + 0.05))
         else panic("one is nearest")
-      expect point_taken_at(tab, x, y, by_finger) == "{side.label} point {nearest + 1}"
+      press_at(tab, device, chart, (x, y))
+      expect selected_point(tab) == "{side.label} point {nearest + 1}"
     }
 
     for i in 1..dots.size {
       (cooler, hotter) = (dots[i - 1], dots[i])
       if (hotter.0 - cooler.0).hypot(hotter.1 - cooler.1) > 2.0 * reach { continue }
       (x, y) = ((cooler.0 + hotter.0) / 2.0, (cooler.1 + hotter.1) / 2.0)
-      expect point_taken_at(tab, x, y, by_finger) == "{side.label} point {i}"
+      press_at(tab, device, chart, (x, y))
+      expect selected_point(tab) == "{side.label} point {i}"
     }
   }
 
@@ -296,7 +259,7 @@ test "with ten rows, a click that slips one pixel sideways only selects its poin
   set_time_limit(120s)
 
   // Which of these the chart is tight at depends on whether the browser has a scroll bar.
-  tab = open_window(each(1137, 1152), 800, false)
+  tab = open_window(each(1137, 1152), 800, :mouse)
   enter(tab, "Point limit", "10")
   for number in [4, 3, 2, 1, 1] {
     tab.press_in("Rising point {number}", "enter")
@@ -304,15 +267,12 @@ test "with ten rows, a click that slips one pixel sideways only selects its poin
   }
 
   tab.click("Rising point 10")
-  (rows, plot) = (table_rows(tab), tab.bounding_box(css("#curve-plot")))
+  (rows, plot) = (table_rows(tab), tab.bounding_box(chart))
   expect rows[..4] == ["1 30 25 28 25", "2 32 25 30 25", "3 35 26 33 26", "4 40 28 38 28"]
   (x, y) = middles(tab, :rising)[0]
-  tab.point_at(css("#curve-plot"), x, y)
-  tab.pointer_down()
-  tab.point_at(css("#curve-plot"), x + 1.0, y)
-  tab.pointer_up()
+  stroke(tab, :mouse, chart, (x, y), (x + 1.0, y))
   expect table_rows(tab) == rows and selected_point(tab) == "Rising point 1"
-  expect tab.bounding_box(css("#curve-plot")) == plot
+  expect tab.bounding_box(chart) == plot
 }
 
 test "at any width of window, the chart has the same place and size whichever point is selected" {
@@ -324,7 +284,7 @@ test "at any width of window, the chart has the same place and size whichever po
     tab.press_in(point, "enter")
     for i, width in widths {
       tab.resize(width, 3600)
-      box = tab.bounding_box(css("#curve-plot"))
+      box = tab.bounding_box(chart)
       if first_boxes.size == i { first_boxes.push(box) }
       expect (width, box) == (width, first_boxes[i])
     }
@@ -334,9 +294,9 @@ test "at any width of window, the chart has the same place and size whichever po
 test "whatever becomes of the chart, a held point goes only as far as the pointer does" {
   set_time_limit(120s)
   tab = open_tab("/")
-  before = tab.bounding_box(css("#curve-plot"))
+  before = tab.bounding_box(chart)
   (x, y) = middles(tab, :rising)[2]
-  tab.point_at(css("#curve-plot"), x, y)
+  tab.point_at(chart, x, y)
   tab.pointer_down()
   match each("narrower", "wider", "scrolled") {
     "narrower" => tab.resize(900, 800)
@@ -344,12 +304,12 @@ test "whatever becomes of the chart, a held point goes only as far as the pointe
     else => tab.scroll_by(css(".knob.selected"), 0.0, 60.0)
   }
 
-  after = tab.bounding_box(css("#curve-plot"))
+  after = tab.bounding_box(chart)
   expect after != before
   (same_x, same_y) = (x + before.x - after.x, y + before.y - after.y)
-  tab.point_at(css("#curve-plot"), same_x + 1.0, same_y)
+  tab.point_at(chart, same_x + 1.0, same_y)
   expect table_rows(tab) == factory_rows
-  tab.point_at(css("#curve-plot"), same_x + before.width / 16.0, same_y + before.height / 10.0)
+  tab.point_at(chart, same_x + before.width / 16.0, same_y + before.height / 10.0)
   tab.pointer_up()
   expect table_rows(tab)[2] == "3 59 44 52 54"
 }

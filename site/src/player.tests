@@ -1,6 +1,7 @@
 import test_tabs { BrowserTab, css, open_tab, wait }
 import ./replay
 import ./setup
+import ./steps { press_at }
 
 with test_tabs
 
@@ -71,9 +72,7 @@ test "a band's button plays a time when the fan hunts there" {
 test "a press on the day's chart moves the playhead there" {
   tab = open_tab("/")
   day = tab.bounding_box(css(".lanes"))
-  tab.point_at(css(".lanes"), day.width * 20.5 / 24.0, 20.0)
-  tab.pointer_down()
-  tab.pointer_up()
+  press_at(tab, :mouse, css(".lanes"), (day.width * 20.5 / 24.0, 20.0))
   expect "20:28" <= clock(tab) <= "20:32"
   expect (tab.bounding_box(css(".marker")).x - day.x - day.width * 20.5 / 24.0).abs() < 3.0
 }

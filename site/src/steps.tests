@@ -16,16 +16,19 @@ pub fn open_with(given: Setup) -> BrowserTab {
   tab
 }
 
+// What a press is made with.
+pub type Device = mouse | finger
+
 // Each `browser` has a save of its own. A window that's to be used by finger has a touch screen.
-pub fn open_window(width: Int, height: Int, by_finger: Bool, browser: Str = "tab") -> BrowserTab {
+pub fn open_window(width: Int, height: Int, device: Device, browser: Str = "tab") -> BrowserTab {
   tab = open_blank_tab(browser: browser)
-  if by_finger { tab.add_touch_screen() }
+  if device == :finger { tab.add_touch_screen() }
   tab.resize(width, height)
   tab.visit("/")
   tab
 }
 
-pub fn open_phone() -> BrowserTab { open_window(390, 800, true) }
+pub fn open_phone() -> BrowserTab { open_window(390, 800, :finger) }
 
 pub fn table_rows(tab: BrowserTab) -> List<Text> { tab.texts(css("tbody tr")) }
 
@@ -57,24 +60,65 @@ pub fn notices(tab: BrowserTab, kind: Str) -> List<Text> {
 
 pub fn notice_count(tab: BrowserTab) -> Int { tab.count(css("[data-kind]")) }
 
-fn pixels(tab: BrowserTab, degrees: F64, percent: F64) -> (F64, F64) {
-  plot = tab.bounding_box(css("#curve-plot"))
+// Pixels from an element's top left corner.
+pub type Place = (F64, F64)
+
+// Presses at one place on the target, and lets go at another, or at the same.
+pub fn stroke(tab: BrowserTab, device: Device, target: Str, from: Place, to: Place) {
+  match device {
+    :mouse => {
+      tab.point_at(target, from.0, from.1)
+      tab.pointer_down()
+      if to != from { tab.point_at(target, to.0, to.1) }
+      tab.pointer_up()
+    }
+    :finger => {
+      tab.finger_down(target, from.0, from.1)
+      if to != from { tab.finger_move(target, to.0, to.1) }
+      tab.finger_up()
+    }
+  }
+}
+
+pub fn press_at(tab: BrowserTab, device: Device, target: Str, place: Place) {
+  stroke(tab, device, target, place, place)
+}
+
+// `click` also checks that the control is hit. So would `tap`, but it insists on a click, which a
+// finger on a slider never makes.
+pub fn press(tab: BrowserTab, device: Device, control: Str) {
+  match device {
+    :mouse => tab.click(control)
+    :finger => press_at(tab, :finger, control, middle_of(tab, control))
+  }
+}
+
+pub fn middle_of(tab: BrowserTab, target: Str) -> Place {
+  box = tab.bounding_box(target)
+  (box.width / 2.0, box.height / 2.0)
+}
+
+pub const chart = css("#curve-plot")
+
+pub fn on_chart(tab: BrowserTab, degrees: F64, percent: F64) -> Place {
+  plot = tab.bounding_box(chart)
   (plot.width * (degrees - 20.0) / 80.0, plot.height * (100.0 - percent) / 100.0)
 }
 
+// These three are parts of a stroke on the chart, for a test that does something in mid-drag.
 pub fn aim(tab: BrowserTab, degrees: F64, percent: F64) {
-  (x, y) = pixels(tab, degrees, percent)
-  tab.point_at(css("#curve-plot"), x, y)
+  (x, y) = on_chart(tab, degrees, percent)
+  tab.point_at(chart, x, y)
 }
 
 pub fn touch(tab: BrowserTab, degrees: F64, percent: F64, finger: Int = 1) {
-  (x, y) = pixels(tab, degrees, percent)
-  tab.finger_down(css("#curve-plot"), x, y, finger: finger)
+  (x, y) = on_chart(tab, degrees, percent)
+  tab.finger_down(chart, x, y, finger: finger)
 }
 
 pub fn slide(tab: BrowserTab, degrees: F64, percent: F64, finger: Int = 1) {
-  (x, y) = pixels(tab, degrees, percent)
-  tab.finger_move(css("#curve-plot"), x, y, finger: finger)
+  (x, y) = on_chart(tab, degrees, percent)
+  tab.finger_move(chart, x, y, finger: finger)
 }
 
 pub fn enter(tab: BrowserTab, field: Str, text: Str) {
