@@ -1,18 +1,10 @@
 import ./presets { Preset }
-import ./samples { curves_of, row, three_rows }
+import ./samples { curves_of, row }
 import ./workload { demand, usual_day }
 
 test "the factory curve hunts on the usual day, and the other presets don't" {
   preset = each(Preset.factory, Preset.plateaus, Preset.silent_idle)
   expect hunts(preset.curves(20, 8), Machine {}, demand(usual_day())) == (preset == :factory)
-}
-
-test "widening leaves a wider gap alone, and stops at the edge of the chart" {
-  var curves = three_rows()
-  curves = curves.widened(7)
-  expect curves.rows.map(it => it.falling.degrees) == [30, 43, 70]
-  curves = curves.widened(40)
-  expect curves.rows.map(it => it.falling.degrees) == [20, 21, 40]
 }
 
 // A chip so weak that its heatsink stays at room temperature, in bursts of twenty seconds.

@@ -1,7 +1,7 @@
-import test_tabs { css, open_tab }
+import test_tabs { css, open_tab, wait }
 import ./steps {
-  ceiling_field, chart, enter, factory_rows, has_tick, headline, notices, report_warnings,
-  set_speed, table_rows, table_warnings,
+  ceiling_field, chart, enter, factory_rows, figure, has_tick, headline, notices, report_warnings,
+  round_button, set_speed, table_rows, table_warnings, widen_button,
 }
 
 with test_tabs
@@ -116,4 +116,24 @@ test "a table whose lines ask for less than the stall speed says for how long" {
   enter(tab, "Stall speed", "0")
   expect report_warnings(tab) == [] and table_warnings(tab) == []
   expect tab.is_visible("6 of 8 points.") and not tab.has_text(css("main"), "Every entry")
+}
+
+test "the note under the table always says what the tick doesn't cover, on paper too" {
+  set_time_limit(120s)
+  caveat = "The replay uses every whole percentage between points. "
+    + "A controller that only runs at multiples of 5 may hunt with this table."
+  note = css("#controller-table .hint")
+  tab = open_tab("/")
+  expect tab.has_text(note, caveat)
+  tab.click(widen_button)
+  wait(10s)
+  tab.click(round_button)
+  expect has_tick(tab) and figure(tab, "Quick reversals") == "3"
+  expect notices(tab, "success") == ["Rounded the speeds to multiples of 5."]
+  expect tab.has_text(note, caveat)
+  tab.press_in("Copy", "enter")
+  csv = tab.copied() else panic("nothing was copied")
+  expect csv.lines()[1..].join(" ") == table_rows(tab).map(it => it.replace(" ", ",")).join(" ")
+  tab.set_printing(true)
+  expect tab.is_visible(note) and tab.has_text(note, caveat)
 }

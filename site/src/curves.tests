@@ -99,6 +99,14 @@ test "a row is refused if the table is full, or its neighbors are a degree apart
   expect tight.insert(1) fails Refusal.no_room
 }
 
+test "widening leaves a wider gap alone, and stops at the edge of the chart" {
+  var curves = three_rows()
+  curves = curves.widened(7)
+  expect curves.rows.map(it => it.falling.degrees) == [30, 43, 70]
+  curves = curves.widened(40)
+  expect curves.rows.map(it => it.falling.degrees) == [20, 21, 40]
+}
+
 fn level_at(speed: Percent, stall: Percent) -> Curves {
   var curves = curves_of([row((40, speed), (30, speed)), row((80, speed), (70, speed))])
   curves.set_stall(stall)

@@ -2,7 +2,7 @@
 import test_tabs { css, open_tab, wait }
 import ./steps {
   aim, ceiling_field, enter, factory_rows, figure, find, find_button, has_tick, notice_count,
-  notices, round_button, says_searching, set_speed, table_rows, table_warnings, widen_button,
+  notices, round_button, says_searching, set_speed, table_rows, table_warnings,
 }
 
 with test_tabs
@@ -185,23 +185,4 @@ test "the button is in the table's panel, and isn't printed" {
   expect tab.is_visible(css("#controller-table button", text: round_button))
   tab.set_printing(true)
   expect not tab.is_visible(round_button)
-}
-
-test "the note under the table always says what the tick doesn't cover, on paper too" {
-  set_time_limit(120s)
-  caveat = "The replay uses every whole percentage between points. "
-    + "A controller that only runs at multiples of 5 may hunt with this table."
-  note = css("#controller-table .hint")
-  tab = open_tab("/")
-  expect tab.has_text(note, caveat)
-  tab.click(widen_button)
-  wait(10s)
-  tab.click(round_button)
-  expect has_tick(tab) and figure(tab, "Quick reversals") == "3"
-  expect notices(tab, "success") == [rounded] and tab.has_text(note, caveat)
-  tab.press_in("Copy", "enter")
-  csv = tab.copied() else panic("nothing was copied")
-  expect csv.lines()[1..].join(" ") == table_rows(tab).map(it => it.replace(" ", ",")).join(" ")
-  tab.set_printing(true)
-  expect tab.is_visible(note) and tab.has_text(note, caveat)
 }
