@@ -46,6 +46,16 @@ test "an edit reaches the table, the copy and the download" {
   expect tab.copied() == edited and tab.downloads()[0].text() == edited
 }
 
+test "after a lower limit, fan-curve.csv has the rows that are left" {
+  tab = open_tab("/")
+  enter(tab, "Point limit", "4")
+  expect notices(tab, "info") == ["Removed 1 point to fit the limit."]
+  tab.click("Download")
+  expect tab.downloads().map(file => file.name) == ["fan-curve.csv"]
+  expect tab.downloads()[0].text().lines()[1..]
+    == ["1,30,25,28,25", "2,54,54,52,54", "3,70,58,68,58", "4,85,100,83,100"]
+}
+
 const no_fan_csv = """
   point,rising_celsius,rising_percent,falling_celsius,falling_percent
   1,30,0,28,0

@@ -2,7 +2,9 @@ import test_tabs { css, open_tab }
 import ./plain_model
 import ./samples { curves_of, row }
 import ./setup { Setup }
-import ./steps { enter, factory_rows, figures, set_speed, tab_to, table_rows }
+import ./steps {
+  chart, enter, factory_rows, figures, notices, selected_point, set_speed, tab_to, table_rows,
+}
 import ./words { time_spent }
 
 with test_tabs
@@ -69,6 +71,44 @@ test "a point is added after the selected one, and the last two can't be removed
   expect tab.is_visible("Point 4")
   for _ in 0..4 { tab.click("Remove the point") }
   expect table_rows(tab) == factory_rows[..2] and tab.is_disabled("Remove the point")
+}
+
+test "with the last point selected, the new one goes before it, and is selected" {
+  tab = open_tab("/")
+  tab.click("Rising point 5")
+  tab.click("Add a point")
+  expect table_rows(tab) == factory_rows[..4] + ["5 77 79 75 79", "6 85 100 83 100"]
+  expect selected_point(tab) == "Rising point 5"
+}
+
+test "no point is added between two that are a degree apart, and the page says why" {
+  tab = open_tab("/")
+  tab.click("Rising point 1")
+  enter(tab, "Point's temperature", "39")
+  tab.click("Add a point")
+  expect notices(tab, "warning")
+    == ["There's no whole degree between this point and its neighbor. Move them apart first."]
+  expect table_rows(tab) == ["1 39 25 28 25"] + factory_rows[1..]
+  tab.click("Undo")
+  expect table_rows(tab) == factory_rows and tab.is_disabled("Undo")
+}
+
+test "Factory shows as pressed, and is left out of the close-up, just while the curves are its own" {
+  pressed_presets = css(`[aria-label="Start from"] [aria-pressed=true]`)
+  tab = open_tab("/")
+  expect tab.texts(pressed_presets) == ["Factory"] and not tab.is_visible("Factory's fan, %")
+  enter(tab, "Stall speed", "35")
+  expect tab.texts(pressed_presets) == ["Factory"]
+  enter(tab, "Stall speed", "20")
+  expect tab.texts(pressed_presets) == [] and tab.is_visible("Factory's fan, %")
+}
+
+test "the chart labels the stall zone from a stall speed of 6%" {
+  tab = open_tab("/")
+  enter(tab, "Stall speed", "6")
+  expect tab.is_visible("Won't turn below 6%")
+  enter(tab, "Stall speed", "5")
+  expect not tab.has_text(chart, "Won't turn below")
 }
 
 test "a preset is fitted to the stall speed and the limit" {

@@ -33,6 +33,20 @@ test "Escape drops a drag, though the pointer goes on moving" {
   expect table_rows(tab) == factory_rows and tab.is_disabled("Undo")
 }
 
+test "Ctrl+Z drops a drag and undoes the edit before it, though the pointer goes on moving" {
+  tab = open_tab("/")
+  enter(tab, "Room (°C)", "25")
+  aim(tab, 54.0, 54.0)
+  tab.pointer_down()
+  aim(tab, 60.0, 40.0)
+  expect table_rows(tab)[2] == "3 60 40 52 54"
+  tab.press("ctrl+z")
+  aim(tab, 65.0, 35.0)
+  tab.pointer_up()
+  expect table_rows(tab) == factory_rows
+  expect tab.value("Room (°C)") == "22" and tab.is_disabled("Undo")
+}
+
 test "Undo brings back the points that a lower limit removed, and a reload keeps them" {
   tab = open_tab("/")
   enter(tab, "Stall speed", "22")

@@ -2,8 +2,8 @@
 import test_tabs { BrowserTab, css, open_tab, wait }
 import ./steps {
   Device, ceiling_field, chart, enter, factory_rows, find_button, middle_of, notice_count, notices,
-  number_entries, open_phone, open_window, press, press_at, round_button, table_rows,
-  table_warnings, widen_button,
+  number_entries, open_phone, open_window, press, press_at, round_button, selected_point,
+  table_rows, table_warnings, widen_button,
 }
 
 with test_tabs
@@ -286,4 +286,18 @@ test "pressing a point doesn't scroll to a field whose entry is refused" {
   tab.pointer_up()
   expect tab.bounding_box(chart) == plot and tab.is_visible("Point 1")
   expect tab.value("Room (°C)") == "22" and tab.is_disabled("Undo")
+}
+
+test "two refused numbers, each followed by a press on a point, give a notice each" {
+  set_time_limit(120s)
+  tab = open_tab("/")
+  tab.type(ceiling_field, "96")
+  tab.click("Rising point 2")
+  tab.type("Stall speed", "101")
+  tab.click("Rising point 4")
+  names = notices(tab, "warning").map(it => "{it.cut_text(": ").0}")
+  expect names == ["Stall speed", ceiling_field]
+  expect notice_count(tab) == 2 and tab.count(css("#notices p")) == 0
+  expect tab.value(ceiling_field) == "90" and tab.value("Stall speed") == "20"
+  expect selected_point(tab) == "Rising point 4" and tab.is_disabled("Undo")
 }

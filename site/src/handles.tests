@@ -7,7 +7,8 @@ import ./samples { curves_of, row }
 import ./setup { Setup }
 import ./steps {
   Device, Place, aim, chart, enter, factory_rows, figure, find, number_entries, on_chart,
-  open_phone, open_window, open_with, press_at, set_speed, slide, stroke, table_rows, touch,
+  open_phone, open_window, open_with, press_at, selected_point, set_speed, slide, stroke,
+  table_rows, touch,
 }
 
 with test_tabs
@@ -154,8 +155,6 @@ test "a press whose entry puts another point in its place selects the one that w
   expect table_rows(tab)[1..3] == ["2 54 54 38 54", "3 55 54 52 54"]
   expect selected_point(tab) == "Rising point 3"
 }
-
-fn selected_point(tab: BrowserTab) -> Text { tab.name_of(css(".knob.selected")) }
 
 fn phone_with_finds_table() -> BrowserTab {
   tab = open_phone()

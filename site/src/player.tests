@@ -69,6 +69,16 @@ test "a band's button plays a time when the fan hunts there" {
   expect clock(tab).ends_with("Gaming") and tab.is_visible("Pause")
 }
 
+test "a band's button plays its moment at 1×, whatever the pace was" {
+  tab = open_tab("/")
+  tab.click("1800×")
+  tab.click("Replay 69–82 °C")
+  expect clock(tab) == "20:33:39 Gaming" and tab.is_visible("Pause")
+  expect tab.attribute("1×", "aria-pressed") == "true"
+  wait(1050ms)
+  expect clock(tab) == "20:33:40 Gaming"
+}
+
 test "a press on the day's chart moves the playhead there" {
   tab = open_tab("/")
   day = tab.bounding_box(css(".lanes"))

@@ -32,6 +32,8 @@ pub fn open_phone() -> BrowserTab { open_window(390, 800, :finger) }
 
 pub fn table_rows(tab: BrowserTab) -> List<Text> { tab.texts(css("tbody tr")) }
 
+pub fn selected_point(tab: BrowserTab) -> Text { tab.name_of(css(".knob.selected")) }
+
 pub fn headline(tab: BrowserTab) -> Text { tab.texts(css(".verdict h2"))[0] }
 
 pub fn figures(tab: BrowserTab) -> List<Text> { tab.texts(css(".figure")) }
