@@ -1,19 +1,16 @@
 // The owner's temperature ceiling, and the search for a quiet table that stays under it.
 import ./editor
 import ./finder
+import ./number_field { NumberField }
 
 pub view CeilingBar() {
   <div class="ceiling-bar">
     <div class="bar">
       <label class="inline">
         "Temperature ceiling (°C)"
-        <input
-          type="number"
-          min="60"
-          max="95"
-          value={editor.current.ceiling}
-          data-taken={editor.current.ceiling}
-          on.change={editor.change(it => it.ceiling = value)}
+        <NumberField
+          number={editor.current.ceiling}
+          on.take={editor.change(it => it.ceiling = value)}
         />
       </label>
       <button on.click={finder.start()}>"Find a quiet table"</button>

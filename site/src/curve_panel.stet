@@ -1,8 +1,9 @@
 // The curve chart, with the fan's limits above it and the selected point below.
 import icons { Icon }
 import ./curve_chart { CurveChart }
-import ./curves { Handle, Point, Side, coolest, fewest_points, hottest, most_points }
+import ./curves { Handle, Point, Side, fewest_points }
 import ./editor
+import ./number_field { NumberField }
 import ./presets { Preset }
 
 pub view CurvePanel() {
@@ -29,27 +30,19 @@ view Limits() {
   <div class="row">
     <label class="inline">
       "Stall speed"
-      <input
-        type="number"
+      <NumberField
         aria-label="Stall speed"
-        min="0"
-        max="100"
-        value={editor.curves.stall}
-        data-taken={editor.curves.stall}
-        on.change={editor.set_stall(value)}
+        number={editor.curves.stall}
+        on.take={editor.set_stall(value)}
       />
       "%"
     </label>
     <label class="inline">
       "Point limit"
-      <input
-        type="number"
+      <NumberField
         aria-label="Point limit"
-        min={fewest_points}
-        max={most_points}
-        value={editor.curves.limit}
-        data-taken={editor.curves.limit}
-        on.change={editor.set_limit(value)}
+        number={editor.curves.limit}
+        on.take={editor.set_limit(value)}
       />
       "for each curve"
     </label>
@@ -78,26 +71,18 @@ view SelectedPoint() {
   <div class="row">
     <label class="inline">
       <strong>"Point " <span class="row-number">"{@handle.index + 1}"</span></strong>
-      <input
-        type="number"
+      <NumberField
         aria-label="Point's temperature"
-        min={coolest}
-        max={hottest}
-        value={@point.degrees}
-        data-taken={@point.degrees}
-        on.change={editor.move(@handle, Point { ..@point, degrees: value })}
+        number={@point.degrees}
+        on.take={editor.move(@handle, Point { ..@point, degrees: value })}
       />
       "°C"
     </label>
     <label class="inline">
-      <input
-        type="number"
+      <NumberField
         aria-label="Point's speed"
-        min="0"
-        max="100"
-        value={@point.percent}
-        data-taken={@point.percent}
-        on.change={editor.set_speed(@handle, value)}
+        number={@point.percent}
+        on.take={editor.set_speed(@handle, value)}
       />
       "%"
     </label>

@@ -1,15 +1,16 @@
 // The rising and falling curves, held as the very table that the controller is given. The brief's
 // rules are claims on that table's type, so no edit can break them.
 import json { Json }
+import ./ranges { Within }
 
 pub const coolest = 20
 pub const hottest = 100
 pub const fewest_points = 2
 pub const most_points = 20
 
-pub type Degrees = Int where coolest <= it <= hottest, "Give whole degrees from 20 to 100."
-pub type Percent = Int where 0 <= it <= 100, "Give a whole percentage from 0 to 100."
-pub type PointLimit = Int where fewest_points <= it <= most_points, "Give 2 to 20 points."
+pub type Degrees = Within<coolest, hottest>
+pub type Percent = Within<0, 100>
+pub type PointLimit = Within<fewest_points, most_points>
 
 pub table Side | label: Str {
   rising       | "Rising"

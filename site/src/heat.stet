@@ -2,13 +2,14 @@
 // chip and the fan cools the heatsink, which is why a fan can chase bursts that it can't cool.
 import json { Json }
 import ./curves { Percent, hottest }
+import ./ranges { Within }
 
 // How far above its heatsink a chip settles at full power, and how quickly.
 const full_power_rise = 32.0
 const chip_seconds = 2.5
 
-pub type Watts = Int where 10 <= it <= 400, "Give whole watts from 10 to 400."
-pub type RoomDegrees = Int where 5 <= it <= 45, "Give whole degrees from 5 to 45."
+pub type Watts = Within<10, 400>
+pub type RoomDegrees = Within<5, 45>
 
 // A heatsink sheds `still` watts for each degree above the room with its fan off, and `blown` more
 // at full speed. It takes `capacity` joules to warm it by a degree.

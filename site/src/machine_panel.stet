@@ -2,6 +2,7 @@
 import ./editor
 import ./heat { Cooler }
 import ./hunting { audible_change, band_reversals, quick_seconds }
+import ./number_field { NumberField }
 
 pub view MachinePanel() {
   live machine = editor.current.machine
@@ -11,13 +12,9 @@ pub view MachinePanel() {
     <div class="pairs">
       <label>
         "Chip's full power (W)"
-        <input
-          type="number"
-          min="10"
-          max="400"
-          value={@machine.watts}
-          data-taken={@machine.watts}
-          on.change={editor.change(it => it.machine.watts = value)}
+        <NumberField
+          number={@machine.watts}
+          on.take={editor.change(it => it.machine.watts = value)}
         />
       </label>
       <label>
@@ -28,25 +25,11 @@ pub view MachinePanel() {
       </label>
       <label>
         "Room (°C)"
-        <input
-          type="number"
-          min="5"
-          max="45"
-          value={@machine.room}
-          data-taken={@machine.room}
-          on.change={editor.change(it => it.machine.room = value)}
-        />
+        <NumberField number={@machine.room} on.take={editor.change(it => it.machine.room = value)}/>
       </label>
       <label>
         "Fan is loud from (%)"
-        <input
-          type="number"
-          min="1"
-          max="100"
-          value={editor.current.loud}
-          data-taken={editor.current.loud}
-          on.change={editor.change(it => it.loud = value)}
-        />
+        <NumberField number={editor.current.loud} on.take={editor.change(it => it.loud = value)}/>
       </label>
     </div>
     <h2>"What counts as hunting"</h2>

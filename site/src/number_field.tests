@@ -4,7 +4,7 @@ import ./steps { ceiling_field, enter }
 with test_tabs
 
 // Each field's name, and the two ends of its range.
-const ranges: List<(Text, Int, Int)> = [
+const field_ranges: List<(Text, Int, Int)> = [
   ("Stall speed", 0, 100),
   ("Point limit", 2, 20),
   ("Point's temperature", 20, 100),
@@ -17,13 +17,13 @@ const ranges: List<(Text, Int, Int)> = [
 
 test "each number field takes both ends of its range" {
   set_time_limit(120s)
-  (field, low, high) = ranges[each(0..ranges.size)]
+  (field, low, high) = field_ranges[each(0..field_ranges.size)]
 
   // The selected point leaves a degree for each of the two rows on either side of it.
   margin = if field == "Point's temperature" { 2 } else { 0 }
   (typed, taken) = each((low, low + margin), (high, high - margin))
   tab = open_tab("/")
-  expect tab.count(css("input[type=number]")) == ranges.size
+  expect tab.count(css("input[type=number]")) == field_ranges.size
   enter(tab, field, "{typed}")
   expect tab.value(field) == "{taken}" and tab.is_enabled("Undo")
   tab.reload()
@@ -32,7 +32,7 @@ test "each number field takes both ends of its range" {
 
 test "each number field refuses a number just outside its range, with a notice" {
   set_time_limit(120s)
-  (field, low, high) = ranges[each(0..ranges.size)]
+  (field, low, high) = field_ranges[each(0..field_ranges.size)]
   tab = open_tab("/")
   before = tab.value(field)
   enter(tab, field, "{each(low - 1, high + 1)}")

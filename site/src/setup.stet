@@ -3,12 +3,13 @@ import json { Json }
 import ./curves { Curves }
 import ./heat { Machine }
 import ./presets { Preset }
+import ./ranges { Within }
 import ./workload { Day, usual_day }
 
-pub type LoudSpeed = Int where 1 <= it <= 100, "Give a whole percentage from 1 to 100."
+pub type LoudSpeed = Within<1, 100>
 
 // How hot the owner lets the chip get.
-pub type Ceiling = Int where 60 <= it <= 95, "Give whole degrees from 60 to 95."
+pub type Ceiling = Within<60, 95>
 
 pub data Setup is Json {
   curves: Curves = Preset.factory.curves(20, 8),
