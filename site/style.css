@@ -93,7 +93,8 @@ label.inline input { width: 4.1rem; min-width: 0; padding-inline: 0.5rem }
 .printed td:is(:nth-child(2), :nth-child(3)) { color: var(--rising) }
 .printed td:is(:nth-child(4), :nth-child(5)) { color: var(--falling) }
 
-/* The notice of a refused entry comes as a button goes down, and mustn't catch the click. */
+/* The notice of refused text comes as a button goes down, and mustn't catch the click. The rest of
+   what keeps a click on its control is in presses.stet. */
 main:active ~ #notices, main:active ~ #notices * { pointer-events: none }
 
 @media (max-width: 62rem) {

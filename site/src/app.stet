@@ -4,8 +4,9 @@ import widgets/toasts
 import ./controller_table { ControllerTable }
 import ./curve_panel { CurvePanel }
 import ./editor
-import ./entries
 import ./machine_panel { MachinePanel }
+import ./number_field
+import ./presses
 import ./replay_panel { ReplayPanel }
 import ./verdict { Verdict }
 import ./warnings
@@ -26,8 +27,12 @@ fn commands() -> List<shortcuts.Command<Shortcut>> {
 
 fn run(shortcut: Shortcut) {
   match shortcut {
-    :undo => if entries.is_waiting() { entries.discard() } else { editor.step_back() }
-    :redo => if not entries.is_waiting() { editor.step_forward() }
+    :undo => if number_field.is_text_waiting() {
+      number_field.discard_text()
+    } else {
+      editor.step_back()
+    }
+    :redo => if not number_field.is_text_waiting() { editor.step_forward() }
     :cancel_drag => editor.cancel_drag()
   }
 }
@@ -41,7 +46,7 @@ view Page() {
     run(shortcut)
   }
 
-  <main on.mount={entries.watch_presses()} on.keydown={hear(event)}>
+  <main on.mount={presses.listen()} on.keydown={hear(event)}>
     <header class="bar full">
       <hgroup>
         <h1>"Quiet Fan Curve"</h1>

@@ -34,16 +34,6 @@ test "the limit's field and the table both say that it's for each curve" {
   expect tab.has_text(css("#controller-table"), "counts rows, so it's for each curve.")
 }
 
-test "an entry that isn't a whole number in range changes nothing" {
-  tab = open_tab("/")
-  for field in ["Stall speed", "Point limit", "Point's temperature", "Point's speed"] {
-    for entry in ["", "-3", "30.5", "101"] { enter(tab, field, entry) }
-  }
-
-  expect table_rows(tab) == factory_rows
-  expect tab.is_visible("5 of 8 points. Every entry is off, or at least 20%.")
-}
-
 test "the fields move the selected point, and show where it really went" {
   tab = open_tab("/")
   tab.press_in("Falling point 2", "enter")

@@ -1,8 +1,8 @@
 // The whole day at a glance, over the hours that set its workload.
 import icons { Icon }
 import ./editor
-import ./entries
 import ./player
+import ./presses
 import ./results
 import ./timeline
 import ./words
@@ -49,7 +49,7 @@ view Lane(label: Str, unit: Str, children: view()) {
 }
 
 // An unseen slider lies over the lanes, so that the pointer and the keys both move the playhead.
-// A finger doesn't give it the focus, and so wouldn't take an entry.
+// A finger doesn't give it the focus, and so wouldn't take a field's waiting text.
 view Scrubber() {
   <input
     type="range"
@@ -58,7 +58,7 @@ view Scrubber() {
     min="0"
     max={day_seconds / 60 - 1}
     value={player.second / 60}
-    on.pointerdown={if event.touch { entries.take_at_once() }}
+    on.pointerdown={if event.touch { presses.take_text_and_drop_click() }}
     on.input={player.seek(value * 60)}
   />
   <div class="marker" style.left="{F64(player.second) * 100.0 / F64(day_seconds)}%"></div>

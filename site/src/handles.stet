@@ -3,7 +3,7 @@ import browser
 import page
 import ./curves { Handle, Point, Row, Side, coolest, hottest }
 import ./editor
-import ./entries
+import ./presses
 
 // Distances that differ by less than this are equal, since a browser rounds its positions.
 const tie_pixels = 0.05
@@ -38,17 +38,17 @@ fn nearest(side: Side, rows: [Row], event: PointerEvent) -> Handle {
   Handle { side, index: index else panic("a curve has points") }
 }
 
-// `shown` has the rows as they were drawn, before the press took any entry.
+// `shown` has the rows as they were drawn, before the press took any text.
 fn take_hold(side: Side, take shown: List<Row>, event: PointerEvent) {
   if event.button != 0 or editor.is_dragging() { return }
   var handle = nearest(side, shown, event)
   @pointer = event.id
   @aimed = none
-  entries.take_at_once()
+  presses.take_text_and_drop_click()
   await next_draw()
   if not is_holding(event) { return }
 
-  // If the entry was a lower point limit, the row may have a new number, or be gone.
+  // If the text was a lower point limit, the row may have a new number, or be gone.
   if editor.curves.rows.size != shown.size {
     handle.index = editor.curves.rows.find(shown[handle.index]) else return
   }

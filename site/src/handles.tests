@@ -6,9 +6,8 @@ import ./plain_model
 import ./samples { curves_of, row }
 import ./setup { Setup }
 import ./steps {
-  Device, Place, aim, chart, enter, factory_rows, figure, find, number_entries, on_chart,
-  open_phone, open_window, open_with, press_at, selected_point, set_speed, slide, stroke,
-  table_rows, touch,
+  Device, Place, aim, chart, enter, factory_rows, figure, find, number_fields, on_chart, open_phone,
+  open_window, open_with, press_at, selected_point, set_speed, slide, stroke, table_rows, touch,
 }
 
 with test_tabs
@@ -105,16 +104,16 @@ test "a temperature that's typed is kept when another point is pressed" {
   expect tab.value("Point's temperature") == "85"
 }
 
-test "an entry in any field and then a drag are two edits, with or without Enter between them" {
+test "typing in any field and then a drag are two edits, with or without Enter between them" {
   set_time_limit(120s)
   device = each(Device.mouse, Device.finger)
   tab = open_tab("/")
-  expect tab.count(css("input[type=number]")) == number_entries.size
-  for (field, entry) in number_entries {
+  expect tab.count(css("input[type=number]")) == number_fields.size
+  for (field, text) in number_fields {
     var saves = List<Text?>()
     for presses_enter in [true, false] {
       tab.press_in("Falling point 3", "enter")
-      tab.type(field, entry)
+      tab.type(field, text)
       if presses_enter { tab.press("enter") }
       stroke(tab, device, chart, on_chart(tab, 83.0, 100.0), on_chart(tab, 75.0, 100.0))
       expect table_rows(tab)[4] == "5 85 100 75 100"
@@ -126,7 +125,7 @@ test "an entry in any field and then a drag are two edits, with or without Enter
   }
 }
 
-test "a press whose entry removes its point takes no other" {
+test "a press whose waiting text removes its point takes no other" {
   set_time_limit(120s)
   (device, to) = (each(Device.mouse, Device.finger), each((40.0, 28.0), (60.0, 40.0)))
   tab = open_tab("/")
@@ -136,7 +135,7 @@ test "a press whose entry removes its point takes no other" {
   expect selected_point(tab) == "Falling point 3"
 }
 
-test "a press whose entry removes other rows drags its own point" {
+test "a press whose waiting text removes other rows drags its own point" {
   set_time_limit(120s)
   device = each(Device.mouse, Device.finger)
   tab = open_tab("/")
@@ -145,7 +144,7 @@ test "a press whose entry removes other rows drags its own point" {
   expect table_rows(tab) == ["1 30 25 28 25", "2 75 50 68 58", "3 85 100 83 100"]
 }
 
-test "a press whose entry puts another point in its place selects the one that was there" {
+test "a press whose waiting text puts another point in its place selects the one that was there" {
   set_time_limit(120s)
   device = each(Device.mouse, Device.finger)
   tab = open_tab("/")

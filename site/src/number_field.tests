@@ -1,5 +1,5 @@
-import test_tabs { css, open_tab }
-import ./steps { ceiling_field, enter }
+import test_tabs { BrowserTab, css, open_tab }
+import ./steps { ceiling_field, enter, factory_rows, number_fields, open_window, table_rows }
 
 with test_tabs
 
@@ -39,4 +39,89 @@ test "each number field refuses a number just outside its range, with a notice" 
   tab.press("tab")
   expect tab.value(field) == before and tab.is_disabled("Undo")
   expect tab.texts(css("#notices p")).map(it => it.starts_with("{field}: ")) == [true]
+}
+
+test "text that isn't a whole number in range changes nothing" {
+  tab = open_tab("/")
+  for field in ["Stall speed", "Point limit", "Point's temperature", "Point's speed"] {
+    for text in ["", "-3", "30.5", "101"] { enter(tab, field, text) }
+  }
+
+  expect table_rows(tab) == factory_rows
+  expect tab.is_visible("5 of 8 points. Every entry is off, or at least 20%.")
+}
+
+test "Ctrl+Z in the limit's field brings the rows back, and Ctrl+Shift+Z removes them again" {
+  tab = open_tab("/")
+  enter(tab, "Point limit", "3")
+  tab.press("ctrl+z")
+  expect tab.value("Point limit") == "8" and table_rows(tab) == factory_rows
+  tab.press("ctrl+shift+z")
+  expect tab.value("Point limit") == "3" and table_rows(tab).size == 3
+  tab.press("ctrl+z")
+  tab.press("tab")
+  expect tab.value("Point limit") == "8" and table_rows(tab) == factory_rows
+}
+
+test "Ctrl+Z on a limit that's still waiting leaves the stall speed before it alone" {
+  tab = open_tab("/")
+  enter(tab, "Stall speed", "40")
+  tab.type("Point limit", "3")
+  tab.press("ctrl+z")
+  tab.press("tab")
+  expect tab.value("Point limit") == "8" and tab.value("Stall speed") == "40"
+  expect table_rows(tab) == ["1 30 40 28 40", "2 40 40 38 40"] + factory_rows[2..]
+}
+
+// The whole setup, as it's saved and as the fields show it.
+fn setup_and_fields(tab: BrowserTab) -> (Text?, List<Text>) {
+  (tab.stored(:local, "setup"), number_fields.map(((field, _)) => tab.value(field)))
+}
+
+test "in any field, the keys undo and redo the page's edits, unless some text is waiting" {
+  set_time_limit(120s)
+  index = each(0..number_fields.size)
+  (field, text) = number_fields[index]
+  tab = open_window(1280, 800, :mouse)
+  tab.click("03:00, Idle")
+  before = setup_and_fields(tab)
+  enter(tab, field, text)
+  after = setup_and_fields(tab)
+  expect after.0 != before.0
+
+  // Text that's waiting may be good, out of range or blank, and Enter may have been refused for it.
+  for (typed, is_refused) in [("999", true), ("", false), (before.1[index], false)] {
+    tab.type(field, typed)
+    if is_refused { tab.press("enter") }
+    tab.press("ctrl+z")
+    expect setup_and_fields(tab) == after and tab.count(css("input:invalid")) == 0
+  }
+
+  tab.press("ctrl+z")
+  expect setup_and_fields(tab) == before and tab.is_focused(field)
+  tab.type(field, "7")
+  tab.press("ctrl+shift+z")
+  expect setup_and_fields(tab).0 == before.0 and tab.value(field) == "7"
+  tab.press("ctrl+z")
+  tab.press("ctrl+shift+z")
+  expect setup_and_fields(tab) == after
+
+  // The browser reports a change only if it differs from what it thinks the field held.
+  tab.type(field, "7")
+  for _ in 0..2 { tab.press("ctrl+z") }
+  enter(tab, field, text)
+  expect setup_and_fields(tab) == after
+  tab.press("tab")
+  expect setup_and_fields(tab) == after
+}
+
+test "Ctrl+Z in a point's field can take its row away, and Ctrl+Shift+Z bring it back" {
+  tab = open_tab("/")
+  tab.press_in("Rising point 5", "enter")
+  tab.click("Add a point")
+  tab.press_in("Rising point 6", "enter")
+  tab.press_in("Point's speed", "ctrl+z")
+  expect table_rows(tab) == factory_rows and tab.is_focused("Point's speed")
+  tab.press("ctrl+shift+z")
+  expect table_rows(tab).size == 6
 }

@@ -148,8 +148,8 @@ pub const find_button = "Find a quiet table"
 pub const round_button = "Round speeds to fives"
 pub const widen_button = "Widen the gap until it's calm"
 
-// Every number field, with an entry that changes a new page.
-pub const number_entries: List<(Text, Text)> = [
+// Every number field, with a number that changes a new page.
+pub const number_fields: List<(Text, Text)> = [
   ("Stall speed", "35"),
   ("Point limit", "6"),
   ("Point's temperature", "45"),

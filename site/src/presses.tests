@@ -1,14 +1,13 @@
-// What becomes of an entry that's been typed, and not yet taken.
 import test_tabs { BrowserTab, css, open_tab, wait }
 import ./steps {
   Device, ceiling_field, chart, enter, factory_rows, find_button, middle_of, notice_count, notices,
-  number_entries, open_phone, open_window, press, press_at, round_button, selected_point,
-  table_rows, table_warnings, widen_button,
+  open_phone, open_window, press, press_at, round_button, selected_point, table_rows,
+  table_warnings, widen_button,
 }
 
 with test_tabs
 
-// Leaves an entry waiting that takes a warning away, and so moves the table's buttons.
+// Leaves text waiting that takes a warning away, and so moves the table's buttons.
 fn type_a_cooler_room() -> BrowserTab {
   tab = open_tab("/")
   tab.click("Copy")
@@ -22,7 +21,7 @@ fn type_a_cooler_room() -> BrowserTab {
   tab
 }
 
-test "Copy copies the table on screen, though the entry before it takes a warning away" {
+test "Copy copies the table on screen, though the typing before it takes a warning away" {
   set_time_limit(120s)
   tab = type_a_cooler_room()
   tab.click("Copy")
@@ -30,14 +29,14 @@ test "Copy copies the table on screen, though the entry before it takes a warnin
   expect tab.copied()?.lines().get(1) == "1,30,30,24,30"
 }
 
-test "Round answers, though the entry before it takes a warning away" {
+test "Round answers, though the typing before it takes a warning away" {
   set_time_limit(120s)
   tab = type_a_cooler_room()
   tab.click(round_button)
   expect notices(tab, "info") == ["Every speed is already a multiple of 5."]
 }
 
-test "on a phone, Widen widens, though the entry before it brings a warning" {
+test "on a phone, Widen widens, though the typing before it brings a warning" {
   set_time_limit(120s)
   tab = open_phone()
   tab.type(ceiling_field, "80")
@@ -73,7 +72,7 @@ fn screens_after(controls: [Text], device: Device, presses_enter: Bool = false) 
   screens
 }
 
-test "any control does just the same after an entry, with or without Enter between them" {
+test "any control does just the same after typing, with or without Enter between them" {
   set_time_limit(5m)
   device = each(Device.mouse, Device.finger)
   controls: List<Text> = each(
@@ -93,7 +92,7 @@ test "any control does just the same after an entry, with or without Enter betwe
   for i, screen in screens_after(controls, device) { expect screen == with_enter[i] }
 }
 
-test "Undo takes back the entry that's typed before it, and no more" {
+test "Undo takes back the text that's typed before it, and no more" {
   set_time_limit(120s)
   device = each(Device.mouse, Device.finger)
   tab = open_tall_window(device)
@@ -105,16 +104,16 @@ test "Undo takes back the entry that's typed before it, and no more" {
   expect table_rows(tab).size == 3
 }
 
-test "a control that the entry removes or disables doesn't act, nor does one that takes its place" {
+test "a control that typed text removes or disables doesn't act, nor does one that takes its place" {
   set_time_limit(120s)
   device = each(Device.mouse, Device.finger)
   tab = open_window(if device == :finger { 390 } else { 1280 }, 800, device)
-  (field, entry, control) = each(
+  (field, text, control) = each(
     ("Stall speed", "100", widen_button),
     ("Stall speed", "55", "Replay 38–55 °C"),
     ("Point limit", "2", "Remove the point"),
   )
-  tab.type(field, entry)
+  tab.type(field, text)
   tab.hover(control)
   press_at(tab, device, control, each(middle_of(tab, control), (9.0, 9.0)))
   expect notice_count(tab) == 1 and tab.is_visible("Play")
@@ -123,16 +122,16 @@ test "a control that the entry removes or disables doesn't act, nor does one tha
   expect table_rows(tab) == factory_rows and tab.is_disabled("Undo")
 }
 
-test "Replay plays the band that was pressed, wherever the entry moves it" {
+test "Replay plays the band that was pressed, wherever typed text moves it" {
   set_time_limit(120s)
   device = each(Device.mouse, Device.finger)
-  (field, entry, before, after) = each(
+  (field, text, before, after) = each(
     ("Stall speed", "55", "69–82", "69–82"),
     ("Room (°C)", "35", "38–55", "41–59"),
     ("Chip's full power (W)", "30", "69–82", "50–54"),
   )
   tab = open_tall_window(device)
-  tab.type(field, entry)
+  tab.type(field, text)
   press(tab, device, "Replay {before} °C")
   expect tab.is_visible("Pause")
   played = tab.texts(css("#now"))
@@ -140,7 +139,7 @@ test "Replay plays the band that was pressed, wherever the entry moves it" {
   expect tab.texts(css("#now")) == played
 }
 
-test "a point's field gets the press, though the entry before it removes the selected row" {
+test "a point's field gets the press, though the typing before it removes the selected row" {
   set_time_limit(120s)
   device = each(Device.mouse, Device.finger)
   tab = open_tall_window(device)
@@ -150,7 +149,7 @@ test "a point's field gets the press, though the entry before it removes the sel
   expect tab.is_visible("Point 3") and tab.is_focused("Point's speed")
 }
 
-test "a press that's let go off its button takes the entry, and does nothing else" {
+test "a press that's let go off its button takes the text, and does nothing else" {
   set_time_limit(120s)
   tab = open_tab("/")
   tab.type("Stall speed", "22")
@@ -161,7 +160,7 @@ test "a press that's let go off its button takes the entry, and does nothing els
   expect table_rows(tab) == factory_rows and tab.is_visible("Won't turn below 22%")
 }
 
-test "a field's arrow steps its own way, whichever way the entry before it moves the field" {
+test "a field's arrow steps its own way, whichever way the typing before it moves the field" {
   set_time_limit(120s)
   tab = open_tall_window(:mouse)
   box = tab.bounding_box("Room (°C)")
@@ -175,96 +174,21 @@ test "a field's arrow steps its own way, whichever way the entry before it moves
   expect tab.bounding_box("Room (°C)") == box
 }
 
-test "Ctrl+Z in the limit's field brings the rows back, and Ctrl+Shift+Z removes them again" {
-  tab = open_tab("/")
-  enter(tab, "Point limit", "3")
-  tab.press("ctrl+z")
-  expect tab.value("Point limit") == "8" and table_rows(tab) == factory_rows
-  tab.press("ctrl+shift+z")
-  expect tab.value("Point limit") == "3" and table_rows(tab).size == 3
-  tab.press("ctrl+z")
-  tab.press("tab")
-  expect tab.value("Point limit") == "8" and table_rows(tab) == factory_rows
-}
-
-test "Ctrl+Z on a limit that's still waiting leaves the stall speed before it alone" {
-  tab = open_tab("/")
-  enter(tab, "Stall speed", "40")
-  tab.type("Point limit", "3")
-  tab.press("ctrl+z")
-  tab.press("tab")
-  expect tab.value("Point limit") == "8" and tab.value("Stall speed") == "40"
-  expect table_rows(tab) == ["1 30 40 28 40", "2 40 40 38 40"] + factory_rows[2..]
-}
-
-// The whole setup, as it's saved and as the fields show it.
-fn setup_and_fields(tab: BrowserTab) -> (Text?, List<Text>) {
-  (tab.stored(:local, "setup"), number_entries.map(((field, _)) => tab.value(field)))
-}
-
-test "in any field, the keys undo and redo the page's edits, unless some text is waiting" {
-  set_time_limit(120s)
-  index = each(0..number_entries.size)
-  (field, entry) = number_entries[index]
-  tab = open_window(1280, 800, :mouse)
-  tab.click("03:00, Idle")
-  before = setup_and_fields(tab)
-  enter(tab, field, entry)
-  after = setup_and_fields(tab)
-  expect after.0 != before.0
-
-  // Text that's waiting may be good, out of range or blank, and Enter may have been refused for it.
-  for (typed, is_refused) in [("999", true), ("", false), (before.1[index], false)] {
-    tab.type(field, typed)
-    if is_refused { tab.press("enter") }
-    tab.press("ctrl+z")
-    expect setup_and_fields(tab) == after and tab.count(css("input:invalid")) == 0
-  }
-
-  tab.press("ctrl+z")
-  expect setup_and_fields(tab) == before and tab.is_focused(field)
-  tab.type(field, "7")
-  tab.press("ctrl+shift+z")
-  expect setup_and_fields(tab).0 == before.0 and tab.value(field) == "7"
-  tab.press("ctrl+z")
-  tab.press("ctrl+shift+z")
-  expect setup_and_fields(tab) == after
-
-  // The browser reports an entry only if it differs from what it thinks the field held.
-  tab.type(field, "7")
-  for _ in 0..2 { tab.press("ctrl+z") }
-  enter(tab, field, entry)
-  expect setup_and_fields(tab) == after
-  tab.press("tab")
-  expect setup_and_fields(tab) == after
-}
-
-test "Ctrl+Z in a point's field can take its row away, and Ctrl+Shift+Z bring it back" {
-  tab = open_tab("/")
-  tab.press_in("Rising point 5", "enter")
-  tab.click("Add a point")
-  tab.press_in("Rising point 6", "enter")
-  tab.press_in("Point's speed", "ctrl+z")
-  expect table_rows(tab) == factory_rows and tab.is_focused("Point's speed")
-  tab.press("ctrl+shift+z")
-  expect table_rows(tab).size == 6
-}
-
-test "an entry that's refused gives way, with a notice unless it's blank, and the press acts" {
+test "text that's refused gives way, with a notice unless it's blank, and the press acts" {
   set_time_limit(120s)
   (device, control) = (each(Device.mouse, Device.finger), each("Rising", "Falling point 5"))
   tab = open_tall_window(device)
-  for entry in ["", "46"] {
+  for text in ["", "46"] {
     tab.press_in("Falling point 3", "enter")
-    tab.type("Room (°C)", entry)
+    tab.type("Room (°C)", text)
     press(tab, device, control)
     expect tab.value("Room (°C)") == "22"
-    expect tab.has_text(css("body"), "Room (°C): ") == (entry == "46")
+    expect tab.has_text(css("body"), "Room (°C): ") == (text == "46")
     expect tab.value("Point's temperature") == if control == "Rising" { "54" } else { "83" }
   }
 }
 
-test "a button acts though the notice of a refused entry appears on top of it" {
+test "a button acts though the notice of refused text appears on top of it" {
   set_time_limit(120s)
   device = each(Device.mouse, Device.finger)
   tab = open_window(390, 800, device)
@@ -276,7 +200,7 @@ test "a button acts though the notice of a refused entry appears on top of it" {
   expect tab.bounding_box(css("#notices p")).overlaps(tab.bounding_box("Remove the point"))
 }
 
-test "pressing a point doesn't scroll to a field whose entry is refused" {
+test "pressing a point doesn't scroll to a field whose text is refused" {
   set_time_limit(120s)
   tab = open_tab("/")
   tab.type("Room (°C)", "-1")
