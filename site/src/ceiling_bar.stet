@@ -9,7 +9,7 @@ pub view CeilingBar() {
       <label class="inline">
         "Temperature ceiling (°C)"
         <NumberField
-          number={editor.current.ceiling}
+          number={editor.settled.ceiling}
           on.take={editor.change(it => it.ceiling = value)}
         />
       </label>

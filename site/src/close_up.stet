@@ -47,7 +47,7 @@ pub view CloseUp() {
 view Lines() {
   live top = 100 - @axis.high
   live bottom = 100 - @axis.low
-  live loud_y = 100 - editor.current.loud
+  live loud_y = 100 - editor.settled.loud
   live now_x = player.second - @start
 
   <svg

@@ -12,7 +12,7 @@ action copy_table() {
   skip if running
 
   warn_if_too_hot(results.summary)
-  if await Clipboard.write(printout.as_csv(editor.curves)) {
+  if await Clipboard.write(printout.as_csv(editor.previewed_curves)) {
     toasts.show("Copied the table.", kind: :success)
   } else {
     toasts.show("This browser wouldn't copy the table. Download it instead.", kind: :error)
@@ -21,16 +21,16 @@ action copy_table() {
 
 fn download_table() {
   warn_if_too_hot(results.summary)
-  Files.download(File([printout.as_csv(editor.curves)], "fan-curve.csv"))
+  Files.download(File([printout.as_csv(editor.previewed_curves)], "fan-curve.csv"))
 }
 
 fn round_speeds() {
   // It's the settled curves that are rounded, so a drag's preview mustn't count as "before".
   editor.cancel_drag()
-  before = copy editor.curves
+  before = copy editor.previewed_curves
   loud_before = results.summary.loud_seconds
   if not editor.change(it => it.curves.round_speeds()) { return }
-  if editor.curves == before {
+  if editor.previewed_curves == before {
     toasts.show("Every speed is already a multiple of 5.")
   } else {
     announce_table("Rounded the speeds to multiples of 5.", loud_before, results.summary)
@@ -43,7 +43,7 @@ fn column(field: Str, label: Str) -> data_table.Column {
 }
 
 pub view ControllerTable() {
-  live curves = editor.curves
+  live curves = editor.previewed_curves
   live columns = [
     column("number", "Point"),
     column("rising_degrees", "Rising °C"),

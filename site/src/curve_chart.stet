@@ -12,7 +12,7 @@ const trail_seconds = 15
 
 // A curve's corners from edge to edge, as SVG points.
 fn corners(side: Side) -> List<Text> {
-  points = editor.curves.rows.map(row => row.point(side))
+  points = editor.previewed_curves.rows.map(row => row.point(side))
   var found: List<Text> = ["{coolest},{100 - points[0].percent}"]
   for point in points { found.push("{point.degrees},{100 - point.percent}") }
   found.push("{hottest},{100 - points[points.size - 1].percent}")
@@ -22,15 +22,17 @@ fn corners(side: Side) -> List<Text> {
 pub view CurveChart() {
   <div id="curve-plot" class="plot">
     for i, trouble in results.summary.troubles key i { <HuntingBand band={trouble.band}/> }
-    <div class="ceiling" style.left="{across(F64(editor.current.ceiling))}%">
-      <span>"Ceiling {editor.current.ceiling} °C"</span>
+    <div class="ceiling" style.left="{across(F64(editor.settled.ceiling))}%">
+      <span>"Ceiling {editor.settled.ceiling} °C"</span>
     </div>
-    <div class="stall" style.height="{editor.curves.stall}%">
-      if editor.curves.stall >= 6 { <span>"Won't turn below {editor.curves.stall}%"</span> }
+    <div class="stall" style.height="{editor.settled.curves.stall}%">
+      if editor.settled.curves.stall >= 6 {
+        <span>"Won't turn below {editor.settled.curves.stall}%"</span>
+      }
     </div>
     <Drawing/>
-    <span class="loud-label" style.top="{100 - editor.current.loud}%">
-      "Loud from {editor.current.loud}%"
+    <span class="loud-label" style.top="{100 - editor.settled.loud}%">
+      "Loud from {editor.settled.loud}%"
     </span>
     for degrees in coolest..=hottest by 10 {
       <span class="x-label" style.left="{across(F64(degrees))}%">"{degrees}°"</span>
@@ -50,7 +52,7 @@ pub view CurveChart() {
 }
 
 view Drawing() {
-  live loud_y = 100 - editor.current.loud
+  live loud_y = 100 - editor.settled.loud
 
   <svg
     viewBox="{coolest} 0 {span} 100"

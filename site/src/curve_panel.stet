@@ -12,7 +12,7 @@ pub view CurvePanel() {
       <div class="segmented" role="group" aria-label="Start from">
         for preset in Preset.all {
           <button
-            aria-pressed={editor.curves == editor.fitted(preset)}
+            aria-pressed={editor.previewed_curves == editor.fitted(preset)}
             on.click={editor.use_preset(preset)}
           >
             {preset.label}
@@ -32,7 +32,7 @@ view Limits() {
       "Stall speed"
       <NumberField
         aria-label="Stall speed"
-        number={editor.curves.stall}
+        number={editor.settled.curves.stall}
         on.take={editor.set_stall(value)}
       />
       "%"
@@ -41,7 +41,7 @@ view Limits() {
       "Point limit"
       <NumberField
         aria-label="Point limit"
-        number={editor.curves.limit}
+        number={editor.settled.curves.limit}
         on.take={editor.set_limit(value)}
       />
       "for each curve"
@@ -66,7 +66,7 @@ view SideChoice() {
 
 view SelectedPoint() {
   live handle = editor.selected
-  live point = editor.curves.point(@handle)
+  live point = editor.previewed_curves.point(@handle)
 
   <div class="row">
     <label class="inline">
@@ -97,7 +97,7 @@ view AddAndRemove() {
     <button
       class="small"
       aria-label="Remove the point"
-      disabled={editor.curves.rows.size == fewest_points}
+      disabled={editor.settled.curves.rows.size == fewest_points}
       on.click={editor.remove_point()}
     >
       <Icon name={icons.minus}/>"Remove"

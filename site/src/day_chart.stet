@@ -15,7 +15,7 @@ table next_load(load: Load) -> Load {
 }
 
 pub view DayChart() {
-  live loud_y = 100 - editor.current.loud
+  live loud_y = 100 - editor.settled.loud
 
   <div class="day">
     <div class="lanes">
@@ -66,7 +66,7 @@ view Scrubber() {
 
 view Hours() {
   <div class="hours" role="group" aria-label="The day's workload">
-    for hour, load in editor.current.day key hour {
+    for hour, load in editor.settled.day key hour {
       <button
         class="plain {load.name}"
         aria-label="{hour.zero_pad(2)}:00, {load.label}"

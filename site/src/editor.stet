@@ -19,37 +19,41 @@ pub var revision = 0
 
 live saved = storage.slot("setup", Setup {}, on.outside_change: forget_edits())
 
-pub live current = @saved.value
+// The setup as it's saved, which a drag only changes once it's let go.
+pub live settled = @saved.value
+
+// The curves that the page shows and replays, with any drag that's under way.
+pub live previewed_curves = with_drag(@settled.curves, @drag)
+
 pub live is_save_unreadable = @saved.is_unreadable
 pub live can_undo = @history.can_undo()
 pub live can_redo = @history.can_redo()
-pub live curves = with_drag(@current.curves, @drag)
 
 // The row that was picked may since have been removed.
-pub live selected = Handle { ..@picked, index: min(@picked.index, @current.curves.rows.size - 1) }
+pub live selected = Handle { ..@picked, index: min(@picked.index, @settled.curves.rows.size - 1) }
 
-fn with_drag(take settled: Curves, held: Drag?) -> Curves {
-  if held is some(Drag { handle, wanted }) and handle.index < settled.rows.size {
-    settled.move(handle, wanted)
+fn with_drag(take curves: Curves, held: Drag?) -> Curves {
+  if held is some(Drag { handle, wanted }) and handle.index < curves.rows.size {
+    curves.move(handle, wanted)
   }
 
-  settled
+  curves
 }
 
 // Every edit comes through here. Returns false if another tab's save got in its way.
 pub fn change(make_change: fn(edit Setup)) -> ignorable Bool {
   cancel_drag()
-  var next = copy @current
+  var next = copy @settled
   make_change(edit next)
-  if next == @current { return true }
-  @history.record(@current)
+  if next == @settled { return true }
+  @history.record(@settled)
   save(next)
 }
 
 // A tab that was frozen may not have heard of another's save, and mustn't write over it.
 fn save(next: Setup) -> ignorable Bool {
   @revision += 1
-  shown = copy @current
+  shown = copy @settled
   is_saved = @saved.change(newest => {
     if newest != shown { return false }
     newest = copy next
@@ -66,13 +70,13 @@ fn save(next: Setup) -> ignorable Bool {
 
 pub fn step_back() {
   cancel_drag()
-  var next = copy @current
+  var next = copy @settled
   if @history.undo(edit next) { save(next) }
 }
 
 pub fn step_forward() {
   cancel_drag()
-  var next = copy @current
+  var next = copy @settled
   if @history.redo(edit next) { save(next) }
 }
 
@@ -92,12 +96,12 @@ pub fn move(handle: Handle, wanted: Point) -> ignorable Bool {
 // A number field's arrows step by one, and would never leave the stall zone's edge if each step
 // snapped back to it.
 pub fn set_speed(handle: Handle, typed: Percent) {
-  point = @curves.point(handle)
+  point = @previewed_curves.point(handle)
   step: Int = Int(typed) - point.percent
   percent = if step.abs() == 1 {
-    @curves.stepped_speed(point.percent, step)
+    @previewed_curves.stepped_speed(point.percent, step)
   } else {
-    @curves.nearest_speed(typed)
+    @previewed_curves.nearest_speed(typed)
   }
 
   if not move(handle, Point { ..point, percent }) { return }
@@ -109,7 +113,7 @@ pub fn set_speed(handle: Handle, typed: Percent) {
 pub fn begin_drag(handle: Handle) {
   select(handle)
   @revision += 1
-  @drag = Drag { handle, wanted: @current.curves.point(handle) }
+  @drag = Drag { handle, wanted: @settled.curves.point(handle) }
 }
 
 pub fn is_dragging() -> Bool { @drag is not none }
@@ -125,13 +129,13 @@ pub fn finish_drag() {
 pub fn cancel_drag() { @drag = none }
 
 pub fn set_stall(stall: Percent) {
-  before = copy @current.curves.rows
+  before = copy @settled.curves.rows
   if not change(it => it.curves.set_stall(stall)) { return }
-  if @current.curves.rows != before { toasts.show("Raised the slower points to {stall}%.") }
+  if @settled.curves.rows != before { toasts.show("Raised the slower points to {stall}%.") }
 }
 
 pub fn set_limit(limit: PointLimit) {
-  extra: Int = Int(@current.curves.rows.size) - limit
+  extra: Int = Int(@settled.curves.rows.size) - limit
   if not change(it => it.curves.set_limit(limit)) { return }
   if extra > 0 {
     toasts.show("Removed {extra.with_noun("point", "points")} to fit the limit.")
@@ -140,8 +144,8 @@ pub fn set_limit(limit: PointLimit) {
 
 // Adds a point after the selected one, or before it if that's the last.
 pub fn add_point() {
-  handle = Handle { ..@selected, index: min(@selected.index + 1, @current.curves.rows.size - 1) }
-  var longer = copy @current.curves
+  handle = Handle { ..@selected, index: min(@selected.index + 1, @settled.curves.rows.size - 1) }
+  var longer = copy @settled.curves
   longer.insert(handle.index) catch refusal {
     toasts.show(explain(refusal), kind: :warning)
     return
@@ -161,7 +165,7 @@ pub fn remove_point() {
 }
 
 pub fn fitted(preset: Preset) -> Curves {
-  preset.curves(@current.curves.stall, @current.curves.limit)
+  preset.curves(@settled.curves.stall, @settled.curves.limit)
 }
 
 pub fn use_preset(preset: Preset) {

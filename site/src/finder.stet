@@ -8,26 +8,26 @@ import ./setup { Setup }
 import ./warnings { announce_table }
 import ./workload
 
-// A search belongs to the revision at which it began, so any edit ends it, even one that's undone.
-var revision: Int? = none
+// The editor's revision as the search began. So any edit ends the search, even one that's undone.
+var began_at: Int? = none
 
-pub live is_searching = @revision == editor.revision
+pub live is_searching = @began_at == editor.revision
 
 pub fn start() {
   // It's the settled curves that the winner is compared with, and that it replaces.
   editor.cancel_drag()
-  @revision = editor.revision
+  @began_at = editor.revision
 }
 
-pub fn cancel() { @revision = none }
+pub fn cancel() { @began_at = none }
 
 task search {
   run while @is_searching
-  restart on @revision
+  restart on @began_at
 
-  given = copy editor.current
+  given = copy editor.settled
   answer = await worker.run(() => quieting.search(given, workload.demand(given.day)))
-  @revision = none
+  @began_at = none
   if answer is some(outcome) {
     conclude(given, outcome)
   } else {
@@ -36,7 +36,7 @@ task search {
 }
 
 fn conclude(searched: Setup, outcome: Outcome) {
-  if searched != editor.current { panic("a search outlived its setup") }
+  if searched != editor.settled { panic("a search outlived its setup") }
 
   match outcome {
     :none_passes(peak) => {

@@ -49,11 +49,11 @@ fn take_hold(side: Side, take shown: List<Row>, event: PointerEvent) {
   if not is_holding(event) { return }
 
   // If the text was a lower point limit, the row may have a new number, or be gone.
-  if editor.curves.rows.size != shown.size {
-    handle.index = editor.curves.rows.find(shown[handle.index]) else return
+  if editor.previewed_curves.rows.size != shown.size {
+    handle.index = editor.previewed_curves.rows.find(shown[handle.index]) else return
   }
 
-  @grip = Grip { point: editor.curves.point(handle), press: event, plot: plot_box() }
+  @grip = Grip { point: editor.previewed_curves.point(handle), press: event, plot: plot_box() }
   @aimed = handle
   focus(handle, by_key: false)
   editor.begin_drag(handle)
@@ -102,9 +102,9 @@ fn nudge(handle: Handle, event: KeyEvent) {
   editor.select(handle)
   focus(handle, by_key: true)
   stride = if event.shift { 5 } else { 1 }
-  point = editor.curves.point(handle)
+  point = editor.previewed_curves.point(handle)
   degrees = (point.degrees + right * stride).clamp(coolest, hottest)
-  percent = editor.curves.stepped_speed(point.percent, up * stride)
+  percent = editor.previewed_curves.stepped_speed(point.percent, up * stride)
   editor.move(handle, Point { degrees, percent })
 }
 
@@ -114,7 +114,7 @@ pub fn across(degrees: F64) -> F64 {
 }
 
 pub view Handles() {
-  for side in Side.all { <Knobs side={side} rows={editor.curves.rows}/> }
+  for side in Side.all { <Knobs side={side} rows={editor.previewed_curves.rows}/> }
 }
 
 // This hears the pointer for all of a curve's knobs, since the one on top may not be the nearest.

@@ -5,7 +5,7 @@ import ./hunting { audible_change, band_reversals, quick_seconds }
 import ./number_field { NumberField }
 
 pub view MachinePanel() {
-  live machine = editor.current.machine
+  live machine = editor.settled.machine
 
   <section class="panel" aria-label="Your computer">
     <h2>"Your computer"</h2>
@@ -29,7 +29,7 @@ pub view MachinePanel() {
       </label>
       <label>
         "Fan is loud from (%)"
-        <NumberField number={editor.current.loud} on.take={editor.change(it => it.loud = value)}/>
+        <NumberField number={editor.settled.loud} on.take={editor.change(it => it.loud = value)}/>
       </label>
     </div>
     <h2>"What counts as hunting"</h2>

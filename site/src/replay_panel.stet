@@ -24,7 +24,7 @@ pub view ReplayPanel() {
 }
 
 view Readout() {
-  live load = editor.current.day[player.second / hour_seconds]
+  live load = editor.settled.day[player.second / hour_seconds]
 
   <div class="readout">
     <Fan/>

@@ -28,8 +28,8 @@ fn Figure.read_from(self, summary: Report) -> Text {
   }
 }
 
-fn calm() {
-  gap = calming.calming_gap(editor.current.curves, editor.current.machine, results.demand) else {
+fn widen() {
+  gap = calming.calming_gap(editor.settled.curves, editor.settled.machine, results.demand) else {
     toasts.show(
       "No gap of up to {calming.widest_gap} °C stops it. Try a flatter rising curve.",
       kind: :warning,
@@ -82,7 +82,7 @@ pub view Verdict() {
     if not @summary.starts.is_empty() { <Starts/> }
     if @band_count > 0 {
       <TroubleList troubles={@summary.troubles}/>
-      <button class="primary" on.click={calm()}>
+      <button class="primary" on.click={widen()}>
         <Icon name={icons.wand_sparkles}/>"Widen the gap until it's calm"
       </button>
     } else {
