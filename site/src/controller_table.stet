@@ -3,10 +3,11 @@ import browser
 import icons { Icon }
 import extra/data_table
 import widgets/toasts
+import ./chosen_table
 import ./editor
 import ./printout
 import ./results
-import ./warnings { Warnings, announce_table, warn_if_too_hot }
+import ./warnings { Warnings, warn_if_too_hot }
 
 action copy_table() {
   skip if running
@@ -25,15 +26,13 @@ fn download_table() {
 }
 
 fn round_speeds() {
-  // It's the settled curves that are rounded, so a drag's preview mustn't count as "before".
-  editor.cancel_drag()
-  before = copy editor.previewed_curves
-  loud_before = results.summary.loud_seconds
-  if not editor.change(it => it.curves.round_speeds()) { return }
-  if editor.previewed_curves == before {
+  var rounded = copy editor.settled.curves
+  rounded.round_speeds()
+  if rounded == editor.settled.curves {
+    editor.cancel_drag()
     toasts.show("Every speed is already a multiple of 5.")
   } else {
-    announce_table("Rounded the speeds to multiples of 5.", loud_before, results.summary)
+    chosen_table.put_in(rounded, "Rounded the speeds to multiples of 5.")
   }
 }
 

@@ -1,11 +1,10 @@
 // Runs the search for a quiet table in a worker, and acts on what it finds.
 import worker
 import widgets/toasts
+import ./chosen_table
 import ./editor
 import ./quieting { Outcome }
-import ./results
 import ./setup { Setup }
-import ./warnings { announce_table }
 import ./workload
 
 // The editor's revision as the search began. So any edit ends the search, even one that's undone.
@@ -14,7 +13,7 @@ var began_at: Int? = none
 pub live is_searching = @began_at == editor.revision
 
 pub fn start() {
-  // It's the settled curves that the winner is compared with, and that it replaces.
+  // Letting go of a held point would be an edit, and so would end the search.
   editor.cancel_drag()
   @began_at = editor.revision
 }
@@ -44,10 +43,8 @@ fn conclude(searched: Setup, outcome: Outcome) {
     }
     :already_as_quiet => toasts.show("Your table is already as quiet.")
     :found(plan) => {
-      loud_before = results.summary.loud_seconds
-      if not editor.change(it => it.curves = plan.curves(searched)) { return }
       notice = "Found a quiet table: {plan.resting}% at rest, {plan.busy}% when busy."
-      announce_table(notice, loud_before, results.summary)
+      chosen_table.put_in(plan.curves(searched), notice)
     }
   }
 }

@@ -3,13 +3,14 @@ import icons { Icon }
 import widgets/toasts
 import ./calming
 import ./ceiling_bar { CeilingBar }
+import ./chosen_table
 import ./editor
 import ./hunting
 import ./listing { Listed, relisted }
 import ./player
 import ./report { Report, Trouble }
 import ./results
-import ./warnings { Warnings, announce_table }
+import ./warnings { Warnings }
 import ./words
 
 table Figure | label: Str {
@@ -29,7 +30,8 @@ fn Figure.read_from(self, summary: Report) -> Text {
 }
 
 fn widen() {
-  gap = calming.calming_gap(editor.settled.curves, editor.settled.machine, results.demand) else {
+  curves = copy editor.settled.curves
+  gap = calming.calming_gap(curves, editor.settled.machine, results.demand) else {
     toasts.show(
       "No gap of up to {calming.widest_gap} °C stops it. Try a flatter rising curve.",
       kind: :warning,
@@ -37,11 +39,7 @@ fn widen() {
     return
   }
 
-  // It's the settled curves that are widened, so a drag's preview mustn't count as "before".
-  editor.cancel_drag()
-  loud_before = results.summary.loud_seconds
-  if not editor.change(it => it.curves = it.curves.widened(gap)) { return }
-  announce_table("Widened the gap between the curves to {gap} °C.", loud_before, results.summary)
+  chosen_table.put_in(curves.widened(gap), "Widened the gap between the curves to {gap} °C.")
 }
 
 fn watch(trouble: Trouble) {
