@@ -3,6 +3,7 @@ import widgets/shortcuts
 import widgets/toasts
 import ./controller_table { ControllerTable }
 import ./curve_panel { CurvePanel }
+import ./drag
 import ./editor
 import ./machine_panel { MachinePanel }
 import ./number_field
@@ -33,7 +34,7 @@ fn run(shortcut: Shortcut) {
       editor.step_back()
     }
     :redo => if not number_field.is_text_waiting() { editor.step_forward() }
-    :cancel_drag => editor.cancel_drag()
+    :cancel_drag => drag.cancel()
   }
 }
 

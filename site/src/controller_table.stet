@@ -4,6 +4,7 @@ import icons { Icon }
 import extra/data_table
 import widgets/toasts
 import ./chosen_table
+import ./drag
 import ./editor
 import ./printout
 import ./results
@@ -29,7 +30,7 @@ fn round_speeds() {
   var rounded = copy editor.settled.curves
   rounded.round_speeds()
   if rounded == editor.settled.curves {
-    editor.cancel_drag()
+    drag.cancel()
     toasts.show("Every speed is already a multiple of 5.")
   } else {
     chosen_table.put_in(rounded, "Rounded the speeds to multiples of 5.")

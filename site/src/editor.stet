@@ -3,14 +3,10 @@ import storage
 import extra/undo
 import widgets/toasts
 import ./curves { Curves, Handle, Percent, Point, PointLimit, Refusal }
+import ./drag { Drag }
 import ./presets { Preset }
 import ./setup { Setup }
 
-// A drag is only a preview until it's let go, so points that it has pushed spring back, and an
-// interrupted one leaves no trace.
-data Drag { handle: Handle, wanted: Point }
-
-var drag: Drag? = none
 var picked = Handle { side: :falling, index: 2 }
 var history = undo.History<Setup>.new()
 
@@ -23,7 +19,7 @@ live saved = storage.slot("setup", Setup {}, on.outside_change: forget_edits())
 pub live settled = @saved.value
 
 // The curves that the page shows and replays, with any drag that's under way.
-pub live previewed_curves = with_drag(@settled.curves, @drag)
+pub live previewed_curves = with_drag(@settled.curves, drag.under_way)
 
 pub live is_save_unreadable = @saved.is_unreadable
 pub live can_undo = @history.can_undo()
@@ -33,7 +29,7 @@ pub live can_redo = @history.can_redo()
 pub live selected = Handle { ..@picked, index: min(@picked.index, @settled.curves.rows.size - 1) }
 
 fn with_drag(take curves: Curves, held: Drag?) -> Curves {
-  if held is some(Drag { handle, wanted }) and handle.index < curves.rows.size {
+  if held is some(Drag { handle, wanted, .. }) and handle.index < curves.rows.size {
     curves.move(handle, wanted)
   }
 
@@ -42,7 +38,7 @@ fn with_drag(take curves: Curves, held: Drag?) -> Curves {
 
 // Every edit comes through here. Returns false if another tab's save got in its way.
 pub fn change(make_change: fn(edit Setup)) -> ignorable Bool {
-  cancel_drag()
+  drag.cancel()
   var next = copy @settled
   make_change(edit next)
   if next == @settled { return true }
@@ -69,25 +65,31 @@ fn save(next: Setup) -> ignorable Bool {
 }
 
 pub fn step_back() {
-  cancel_drag()
+  drag.cancel()
   var next = copy @settled
   if @history.undo(edit next) { save(next) }
 }
 
 pub fn step_forward() {
-  cancel_drag()
+  drag.cancel()
   var next = copy @settled
   if @history.redo(edit next) { save(next) }
 }
 
 // Another tab has saved. An Undo here would erase its work, and a held point may be gone.
 fn forget_edits() {
-  cancel_drag()
+  drag.cancel()
   @history.clear()
   @revision += 1
 }
 
 pub fn select(handle: Handle) { @picked = handle }
+
+// A drag is an edit in the making, so it counts as a revision even if the point never moves.
+pub fn select_to_drag(handle: Handle) {
+  select(handle)
+  @revision += 1
+}
 
 pub fn move(handle: Handle, wanted: Point) -> ignorable Bool {
   change(it => it.curves.move(handle, wanted))
@@ -109,24 +111,6 @@ pub fn set_speed(handle: Handle, typed: Percent) {
     toasts.show("The fan won't turn at {typed}%, so the point is at {percent}%.")
   }
 }
-
-pub fn begin_drag(handle: Handle) {
-  select(handle)
-  @revision += 1
-  @drag = Drag { handle, wanted: @settled.curves.point(handle) }
-}
-
-pub fn is_dragging() -> Bool { @drag is not none }
-
-pub fn drag_to(wanted: Point) {
-  if @drag is some(held) and held.wanted != wanted { @drag = Drag { ..held, wanted } }
-}
-
-pub fn finish_drag() {
-  if @drag is some(Drag { handle, wanted }) { move(handle, wanted) }
-}
-
-pub fn cancel_drag() { @drag = none }
 
 pub fn set_stall(stall: Percent) {
   before = copy @settled.curves.rows

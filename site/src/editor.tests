@@ -1,8 +1,8 @@
 import json
 import test_tabs { css, open_blank_tab, open_tab }
 import ./steps {
-  Step, aim, ceiling_field, enter, factory_rows, notice_count, perform, round_button, table_rows,
-  widen_button,
+  Step, aim, ceiling_field, enter, factory_rows, notice_count, perform, round_button, slide,
+  table_rows, touch, widen_button,
 }
 
 with test_tabs
@@ -31,6 +31,20 @@ test "Escape drops a drag, though the pointer goes on moving" {
   aim(tab, 65.0, 40.0)
   tab.pointer_up()
   expect table_rows(tab) == factory_rows and tab.is_disabled("Undo")
+}
+
+test "once a drag is canceled, another finger can begin one, which the first can't move or end" {
+  tab = open_tab("/")
+  touch(tab, 54.0, 54.0)
+  slide(tab, 60.0, 40.0)
+  tab.press("escape")
+  touch(tab, 70.0, 58.0, finger: 2)
+  slide(tab, 65.0, 35.0)
+  tab.finger_up()
+  expect table_rows(tab) == factory_rows
+  slide(tab, 75.0, 56.0, finger: 2)
+  tab.finger_up(finger: 2)
+  expect table_rows(tab)[2..4] == ["3 54 54 52 54", "4 75 56 68 58"]
 }
 
 test "Ctrl+Z drops a drag and undoes the edit before it, though the pointer goes on moving" {

@@ -2,6 +2,7 @@
 import worker
 import widgets/toasts
 import ./chosen_table
+import ./drag
 import ./editor
 import ./quieting { Outcome }
 import ./setup { Setup }
@@ -14,7 +15,7 @@ pub live is_searching = @began_at == editor.revision
 
 pub fn start() {
   // Letting go of a held point would be an edit, and so would end the search.
-  editor.cancel_drag()
+  drag.cancel()
   @began_at = editor.revision
 }
 

@@ -2,21 +2,14 @@
 import browser
 import page
 import ./curves { Handle, Point, Row, Side, coolest, hottest }
+import ./drag
 import ./editor
 import ./presses
 
 // Distances that differ by less than this are equal, since a browser rounds its positions.
 const tie_pixels = 0.05
 
-// How things stood as a point was taken. A drag is measured from this, and not against the chart,
-// which may move or change size under a pointer that's still.
-data Grip { point: Point, press: PointerEvent, plot: page.Rect }
-
-// The pointer that's down on a point.
-var pointer: Int? = none
-var grip: Grip? = none
-
-// The point that a press would take, or has taken.
+// The point that shows its place under the pointer: the one that a press would take, or has taken.
 var aimed: Handle? = none
 
 fn plot_box() -> page.Rect {
@@ -38,25 +31,36 @@ fn nearest(side: Side, rows: [Row], event: PointerEvent) -> Handle {
   Handle { side, index: index else panic("a curve has points") }
 }
 
-// `shown` has the rows as they were drawn, before the press took any text.
-fn take_hold(side: Side, take shown: List<Row>, event: PointerEvent) {
-  if event.button != 0 or editor.is_dragging() { return }
-  var handle = nearest(side, shown, event)
-  @pointer = event.id
+// `shown` has the rows as they were drawn, before the press took any waiting text.
+fn press_point(side: Side, take shown: List<Row>, event: PointerEvent) {
+  if event.button != 0 or drag.under_way is not none { return }
+  pressed = nearest(side, shown, event)
+  drag.note_press(event)
   @aimed = none
   presses.take_text_and_drop_click()
+
+  // The text may move the chart or renumber its knobs, and a drag needs both as they end up.
   await next_draw()
-  if not is_holding(event) { return }
-
-  // If the text was a lower point limit, the row may have a new number, or be gone.
-  if editor.previewed_curves.rows.size != shown.size {
-    handle.index = editor.previewed_curves.rows.find(shown[handle.index]) else return
+  if drag.is_held_by(event) and find_again(pressed, shown) is some(handle) {
+    begin_drag(handle, event)
   }
+}
 
-  @grip = Grip { point: editor.previewed_curves.point(handle), press: event, plot: plot_box() }
+// If the text was a lower point limit, the point's row may have a new number, or be gone.
+fn find_again(pressed: Handle, shown: [Row]) -> Handle? {
+  if editor.settled.curves.rows.size == shown.size { return pressed }
+  Handle { ..pressed, index: try editor.settled.curves.rows.find(shown[pressed.index]) }
+}
+
+fn begin_drag(handle: Handle, press: PointerEvent) {
   @aimed = handle
   focus(handle, by_key: false)
-  editor.begin_drag(handle)
+  editor.select_to_drag(handle)
+  drag.begin(handle, editor.settled.curves.point(handle), press, plot_box())
+}
+
+fn finish_drag(event: PointerEvent) {
+  if drag.let_go(event) is some(finished) { editor.move(finished.handle, finished.wanted) }
 }
 
 // A knob keeps its ring, or its lack of one, until it loses the focus.
@@ -66,26 +70,6 @@ fn focus(handle: Handle, by_key: Bool) {
   if by_key and knob.matches(":focus-visible") { return }
   knob.blur()
   knob.focus(focus_visible: by_key, prevent_scroll: true)
-}
-
-fn is_holding(event: PointerEvent) -> Bool { @pointer == event.id }
-
-fn pull(event: PointerEvent) {
-  if not is_holding(event) { return }
-  Grip { point, press, plot } = @grip else return
-  hotter = F64(hottest - coolest) * (event.client_x - press.client_x) / plot.width
-  faster = 100.0 * (press.client_y - event.client_y) / plot.height
-  editor.drag_to(Point {
-    degrees: (F64(point.degrees) + hotter).round().to_int_clamped(coolest, hottest),
-    percent: (F64(point.percent) + faster).round().to_int_clamped(0, 100),
-  })
-}
-
-// Returns false if it was some other pointer that had hold.
-fn let_go(event: PointerEvent) -> Bool {
-  if not is_holding(event) { return false }
-  @pointer = none
-  true
 }
 
 table direction(key: Str) -> (Int, Int)? {
@@ -121,12 +105,12 @@ pub view Handles() {
 view Knobs(side: Side, rows: [Row]) {
   <div
     class="knobs"
-    on.pointerdown={await take_hold(side, rows, event)}
+    on.pointerdown={await press_point(side, rows, event)}
     on.pointermove={
-      if @pointer is none { @aimed = nearest(side, rows, event) } else { pull(event) }
+      if drag.is_free() { @aimed = nearest(side, rows, event) } else { drag.follow(event) }
     }
-    on.pointerup={if let_go(event) { editor.finish_drag() }}
-    on.pointercancel={if let_go(event) { editor.cancel_drag() }}
+    on.pointerup={finish_drag(event)}
+    on.pointercancel={drag.let_go(event)}
   >
     for index, row in rows key index {
       <Knob handle={Handle { side, index }} point={row.point(side)}/>
