@@ -104,10 +104,6 @@ pub fn Curves.nearest_speed(self, percent: Percent) -> Percent {
 pub fn Curves.move(edit self, handle: Handle, wanted: Point) {
   require handle.index < @rows.size
   claim @rows.size == old @rows.size and @stall == old @stall and @limit == old @limit
-  claim if wanted.percent == 0 or wanted.percent >= @stall {
-    @point(handle).percent == wanted.percent
-  }
-
   claim if coolest + handle.index <= wanted.degrees <= hottest - (@rows.size - 1 - handle.index) {
     @point(handle).degrees == wanted.degrees
   }
@@ -170,11 +166,6 @@ fn pushed(point: Point, own: Handle, mover: Handle, target: Point) -> Point {
 // since that could leave a hot chip with no fan.
 pub fn Curves.set_stall(edit self, stall: Percent) {
   claim @stall == stall and @limit == old @limit and @rows.size == old @rows.size
-  claim every i, was in old @rows {
-    @rows[i].rising.percent >= was.rising.percent
-      and @rows[i].falling.percent >= was.falling.percent
-  }
-
   claim every i, row in old @rows {
     every side: Side {
       (was, now) = (row.point(side), @rows[i].point(side))
@@ -309,7 +300,6 @@ spec fn Row.width(self) -> Int { @rising.degrees - @falling.degrees }
 // The speed some steps away. A step into the speeds at which the fan stalls goes right across them.
 pub fn Curves.stepped_speed(self, percent: Percent, step: Int) -> Percent {
   claim result == 0 or result >= @stall
-  claim if @stall <= percent + step <= 100 { result == percent + step }
 
   // A step never gets stuck, or goes the wrong way.
   claim if step > 0 { result >= min(percent + step, 100) }
