@@ -1,25 +1,35 @@
 // Tells which of a new report's bands are the old report's, though they've shifted, so that a
 // band's Replay stays the same button through an edit.
+import ./hunting { Band }
 import ./report { Trouble }
 
 pub data Listed { key id: Int, trouble: Trouble }
 
-// A band takes the id of one that it overlaps, or else of one that had its load.
+// A band keeps the id of the old band that it follows on from, or else gets a new one.
 pub fn relisted(before: [Listed], troubles: [Trouble]) -> List<Listed> {
   var unclaimed: List<Listed> = before
-  var next_id = (before.map(it => it.id).max() else 0) + 1
+  var last_id = before.map(it => it.id).max() else 0
   var after = List<Listed>()
   for trouble in troubles {
-    kin = unclaimed.filter(it => likeness(it.trouble, trouble) != (false, false))
-    id = kin.max_by(it => likeness(it.trouble, trouble))?.id else next_id
-    next_id += 1
-    unclaimed.retain(it => it.id != id)
-    after.push(Listed { id, trouble })
+    if forerunner_id(trouble, unclaimed) is some(id) {
+      unclaimed.retain(it => it.id != id)
+      after.push(Listed { id, trouble })
+    } else {
+      last_id += 1
+      after.push(Listed { id: last_id, trouble })
+    }
   }
 
   after
 }
 
-fn likeness(a: Trouble, b: Trouble) -> (Bool, Bool) {
-  (a.band.low <= b.band.high and b.band.low <= a.band.high, a.load == b.load)
+// The best match overlaps the band and had its load. Next is one that only overlaps it, and then
+// one that only had its load.
+fn forerunner_id(trouble: Trouble, candidates: [Listed]) -> Int? {
+  overlapping = candidates.filter(it => overlaps(it.trouble.band, trouble.band))
+  overlapping.first_where(it => it.trouble.load == trouble.load)?.id
+    else overlapping.first()?.id
+    else candidates.first_where(it => it.trouble.load == trouble.load)?.id
 }
+
+fn overlaps(a: Band, b: Band) -> Bool { a.low <= b.high and b.low <= a.high }
