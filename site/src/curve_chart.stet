@@ -10,6 +10,9 @@ import ./words
 const span = hottest - coolest
 const trail_seconds = 15
 
+// When the chart is at its shortest, a lower stall zone is too thin to hold its label.
+const lowest_labeled_stall = 6
+
 // A curve's corners from edge to edge, as SVG points.
 fn corners(side: Side) -> List<Text> {
   points = editor.previewed_curves.rows.map(row => row.point(side))
@@ -26,7 +29,7 @@ pub view CurveChart() {
       <span>"Ceiling {editor.settled.ceiling} °C"</span>
     </div>
     <div class="stall" style.height="{editor.settled.curves.stall}%">
-      if editor.settled.curves.stall >= 6 {
+      if editor.settled.curves.stall >= lowest_labeled_stall {
         <span>"Won't turn below {editor.settled.curves.stall}%"</span>
       }
     </div>

@@ -4,6 +4,10 @@ import ./workload { day_seconds, hour_seconds }
 
 const last_second = day_seconds - 1
 
+// The page opens in an office hour, so that the factory's fan is seen to hunt. The 45 seconds keep
+// the playhead clear of the close-up's left edge.
+const opening_second = 10 * hour_seconds + 45
+
 // The replay moves on by `stride` seconds at each `tick`.
 pub table Pace | label: Str | tick: Duration | stride: Int {
   real         | "1×"       | 1s             | 1
@@ -11,7 +15,7 @@ pub table Pace | label: Str | tick: Duration | stride: Int {
   whole_day    | "1800×"    | 500ms          | 900
 }
 
-pub var second = 10 * hour_seconds + 45
+pub var second = opening_second
 pub var is_playing = false
 pub var pace = Pace.real
 pub live sample = results.trace.at(@second)
