@@ -1,7 +1,9 @@
 import test_tabs { css, open_tab }
 import ./plain_model { Figures }
 import ./setup { Setup }
-import ./steps { chart, enter, figures, report_warnings, widen_button }
+import ./steps {
+  chart, enter, figure, figures, find, has_tick, headline, notices, report_warnings, widen_button,
+}
 
 with test_tabs
 
@@ -25,6 +27,32 @@ test "the first screen reports the factory curves' day" {
     "38–55 °C 2,631 reversals Office: swings by about 11% every 7 s",
     "69–82 °C 644 reversals Gaming: swings by about 14% every 14 s",
   ]
+}
+
+const example_csv = """
+  point,rising_celsius,rising_percent,falling_celsius,falling_percent
+  1,75,30,65,30
+  2,85,55,75,55
+  3,90,55,80,55
+  4,95,100,85,100
+
+  """
+
+test "the example in README.md runs as it's shown" {
+  set_time_limit(120s)
+  tab = open_tab("/")
+  enter(tab, "Stall speed", "30")
+  enter(tab, "Point limit", "4")
+  expect headline(tab) == "The fan hunts in 2 bands"
+  expect tab.texts(css(".verdict li strong")) == ["37–54 °C", "69–82 °C"]
+  tab.click(widen_button)
+  expect headline(tab) == "The fan doesn't hunt" and has_tick(tab)
+  expect figure(tab, "Time spent loud") == "2 h 58 min"
+  find(tab)
+  expect notices(tab, "success") == ["Found a quiet table: 30% at rest, 55% when busy."]
+  expect figure(tab, "Time spent loud") == "None" and figure(tab, "Peak temperature") == "90 °C"
+  tab.click("Copy")
+  expect tab.copied() == example_csv
 }
 
 test "the bands and the stall zone are drawn where their numbers say" {
